@@ -1,0 +1,104 @@
+// Reads and verifies a line such as `-360: 2^3 3 3 5  # a worker's note`.
+import big
+import ./primes
+
+// Relations are small. Without a limit, a file of garbage could take any time and memory.
+pub const max_line_bytes = 4096
+
+// Minus one counts as a prime, since a square has to be positive.
+pub const sign = -1
+
+pub table Flaw  | message: LogLine {
+  too_long      | "the line is too long"
+  malformed     | "expected VALUE: PRIME PRIME^POWER ..."
+  not_prime     | "a factor isn't a prime below 2^63"
+  wrong_product | "the factors don't multiply to the value"
+}
+
+// Only `read_line` makes one, so every Relation has been verified.
+pub type Relation {
+  pub readonly text: Text,  // the same for every way of writing the relation
+  pub readonly odd_primes: List<Int>,
+}
+
+pub type Line = blank | accepted(Relation) | rejected(Flaw)
+
+data Factor { prime: Int, power: Int }
+
+pub fn read_line(line: [u8]) -> Line {
+  if line.size > max_line_bytes { return :rejected(:too_long) }
+  (record, _note) = line.cut('#')
+  if record.trim().is_empty() { return :blank }
+
+  Line.accepted(read_relation(record)) catch flaw { :rejected(flaw) }
+}
+
+fn read_relation(record: [u8]) -> Relation {
+  text = record.utf8() else fail Flaw.malformed
+  (head, some(tail)) = text.cut(':') else fail Flaw.malformed
+  value = big.Integer.parse_decimal(head.trim()) else fail Flaw.malformed
+  factors = merged(tail.words().map(word => read_factor(word)))
+  verify(value, factors)
+
+  Relation { text: spelling(value, factors), odd_primes: odd_primes(value, factors) }
+}
+
+fn read_factor(word: Str) -> Factor {
+  (base, exponent) = word.cut('^')
+  if base.is_empty() or not base.bytes.all(byte => byte.is_digit()) { fail Flaw.malformed }
+  prime = base.parse_digits(10) else fail Flaw.not_prime
+  digits = exponent else return Factor { prime, power: 1 }
+  power = digits.parse_digits(10) else fail Flaw.malformed
+  if power == 0 { fail Flaw.malformed }
+
+  // Even 2 to this power has more digits than a line can hold.
+  if power > 4 * max_line_bytes { fail Flaw.wrong_product }
+  Factor { prime, power }
+}
+
+// Returns the factors in order, with each prime once.
+fn merged(take factors: List<Factor>) -> List<Factor> {
+  factors.sort_by(factor => factor.prime)
+  var distinct = List<Factor>()
+  for factor in factors {
+    if edit distinct.last() is some(last) and last.prime == factor.prime {
+      last.power += factor.power
+    } else {
+      distinct.push(factor)
+    }
+  }
+
+  distinct
+}
+
+fn verify(value: big.Integer, factors: [Factor]) {
+  if not factors.all(factor => primes.is_prime(factor.prime)) { fail Flaw.not_prime }
+
+  var product = big.Integer.from_int(if value.negative { -1 } else { 1 })
+  for factor in factors {
+    for _ in 0..factor.power {
+      product = product.mul_int(factor.prime)
+
+      // Giving up early keeps a huge power cheap.
+      if product.magnitude.limbs.size > value.magnitude.limbs.size { fail Flaw.wrong_product }
+    }
+  }
+
+  if product != value { fail Flaw.wrong_product }
+}
+
+fn spelling(value: big.Integer, factors: [Factor]) -> Text {
+  var text = "{value.decimal()}:"
+  for factor in factors {
+    text.add(" {factor.prime}")
+    if factor.power > 1 { text.add("^{factor.power}") }
+  }
+
+  text
+}
+
+fn odd_primes(value: big.Integer, factors: [Factor]) -> List<Int> {
+  var odd = factors.filter_map(factor => if factor.power % 2 == 1 { factor.prime } else { none })
+  if value.negative { odd.push(sign) }
+  odd
+}
