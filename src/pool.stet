@@ -1,0 +1,82 @@
+// The accepted relations, each once, with the files that they were found in.
+import ./pruning { Matrix }
+import ./relations { Relation }
+
+// A file is known by its inode, so a rename or a second hard link changes nothing.
+pub data FileId { device: Int, inode: Int }
+
+pub data Counts {
+  relations: Int,  // distinct ones, useful or not
+  core_relations: Int,
+  core_primes: Int,
+}
+
+pub fn Counts.excess(self) -> Int { @core_relations - @core_primes }
+
+// A withdrawn relation keeps its row, which is absent until the relation is found again.
+pub type Pool {
+  matrix: Matrix,
+  texts: Set<Text> = Set(),  // a relation's position is its row
+  primes: Set<Int> = Set(),  // a prime's position is its column
+  rows_in: Map<FileId, Set<Size>> = Map(),
+  holders: List<Int> = [],  // for each row, how many files have it
+  held_rows: Int = 0,
+}
+
+pub fn Pool.new() -> Pool { Pool { matrix: Matrix.new() } }
+
+pub fn Pool.add(edit self, file: FileId, take relation: Relation) {
+  row = @texts.position(relation.text) else @define(relation)
+  if not @rows_in.get_or_insert(file, Set()).add(row) { return }
+
+  @holders[row] += 1
+  if @holders[row] == 1 {
+    @matrix.insert(row)
+    @held_rows += 1
+  }
+}
+
+pub fn Pool.withdraw(edit self, file: FileId) {
+  rows = @rows_in.swap_remove(file) else return
+  for row in rows {
+    @holders[row] -= 1
+    if @holders[row] == 0 {
+      @matrix.remove(row)
+      @held_rows -= 1
+    }
+  }
+}
+
+// Pruning waits until its result is asked for, so that many changes share one pass.
+pub fn Pool.counts(edit self) -> Counts {
+  @matrix.settle()
+  Counts {
+    relations: @held_rows,
+    core_relations: @matrix.kept_rows,
+    core_primes: @matrix.used_columns,
+  }
+}
+
+// Passes on the text of each relation in the core, in the order that they were first seen.
+pub fn Pool.each_in_core<E>(edit self, handle: fn(Str) fails E) {
+  @matrix.settle()
+  for row in 0..@texts.size {
+    if @matrix.is_kept(row) { handle(@texts.key_at(row)) }
+  }
+}
+
+fn Pool.define(edit self, take relation: Relation) -> Size {
+  var columns = List<u32>()
+  columns.reserve(relation.odd_primes.size)
+  for prime in relation.odd_primes { columns.push(column_of(edit @primes, prime)) }
+
+  @texts.add(relation.text)
+  @holders.push(0)
+  @matrix.define(columns)
+}
+
+fn column_of(edit primes: Set<Int>, prime: Int) -> u32 {
+  if primes.position(prime) is some(column) { return u32(column) }
+  primes.add(prime)
+  u32(primes.size - 1)
+}
