@@ -1,0 +1,132 @@
+// Keeps a pool in step with the files in a folder. It looks at every file each time, and doesn't
+// depend on being told what has changed.
+import file_details
+import io
+import system { FileTime }
+import ./pool { Counts, FileId, Pool }
+import ./tail { Tail }
+import ./relations
+
+const max_logged_rejections = 3  // for each file
+
+// How hard to look for an edit in the middle of a file that has grown too. Finding one means
+// reading the whole file again. Any other change is always looked for.
+pub type Audit = no_files | changed_files | all_files
+
+// A program can put back a file's modification time, as `cp -p` does, but not its change time.
+data Version { size: Int, modified: FileTime, changed: FileTime }
+
+type Followed {
+  tail: Tail,
+  version: Version? = none,
+  needs_audit: Bool = false,
+  rejected_lines: Int = 0,
+}
+
+pub data Status { counts: Counts, files: Int, rejected_lines: Int }
+
+pub fn Status.summary(self) -> Text {
+  "files={@files} rejected={@rejected_lines} relations={@counts.relations}"
+    + " core={@counts.core_relations} primes={@counts.core_primes} excess={@counts.excess()}"
+}
+
+pub type Follower {
+  pool: Pool,
+  files: Map<FileId, Followed> = Map(),
+  pub readonly problems: Set<Text> = Set(),  // what couldn't be read at the last look
+}
+
+pub fn Follower.new() -> Follower { Follower { pool: Pool.new() } }
+
+// Reads what's new, and withdraws each file that has gone or can't be read.
+pub fn Follower.catch_up(edit self, folder: io.Folder, audit: Audit) -> Status {
+  var problems = Set<Text>(), found = Set<FileId>()
+  entries = folder.walk(enter: name => not is_ignored(name), on_failure: (_, failure) => {
+    problems.add(failure.unquoted())
+  })
+
+  for entry in entries {
+    if entry.stat.kind is :folder or is_ignored(entry.name) { continue }
+    id = @follow(folder, entry.name, audit) catch failure {
+      if failure.reason is not :missing { problems.add(failure.unquoted()) }
+      continue
+    }
+
+    found.add(id)
+  }
+
+  for id in @files.keys() {
+    if not found.has(id) {
+      @pool.withdraw(id)
+      @files.swap_remove(id)
+    }
+  }
+
+  for problem in problems.difference(@problems) {
+    Log.line("enough: not counting {system.unquoted_line(problem)}")
+  }
+
+  @problems = problems
+  @status()
+}
+
+fn Follower.status(edit self) -> Status {
+  var rejected_lines = 0
+  for _, followed in @files { rejected_lines += followed.rejected_lines }
+  Status { counts: @pool.counts(), files: @files.size, rejected_lines }
+}
+
+// Hidden names are left alone, since rsync and editors use them for files that aren't ready.
+fn is_ignored(name: Str) -> Bool { name.starts_with(".") or name.contains("/.") }
+
+// No file is held open between looks, so there can be more of them than descriptors. A new file
+// that gets an old one's inode then looks like a rewrite, and is handled as one.
+fn Follower.follow(edit self, folder: io.Folder, name: Str, audit: Audit) -> FileId {
+  file = folder.open(name)
+  metadata = file_details.metadata_of(file)
+  id = FileId { device: metadata.device, inode: metadata.inode }
+  version = Version { size: metadata.size, modified: metadata.modified, changed: metadata.changed }
+
+  edit followed = @files.get_or_insert(id, Followed { tail: Tail.new() })
+  if followed.was_rewritten(file, version, audit) {
+    @pool.withdraw(id)
+    followed = Followed { tail: Tail.new() }
+  }
+
+  // An audit only settles a file that has stopped changing, since one more write within the same
+  // tick of the disk's clock would leave the version as it is.
+  followed.needs_audit = followed.version != version or followed.needs_audit and audit is :no_files
+  followed.version = version
+
+  followed.tail.read_to(file, version.size, (number, take line) => match take line {
+    :blank => {}
+    :accepted(relation) => @pool.add(id, relation)
+    :rejected(flaw) => {
+      followed.rejected_lines += 1
+      log_rejection(file.name, number, flaw, followed.rejected_lines)
+    }
+  })
+
+  id
+}
+
+fn Followed.was_rewritten(self, file: io.File, version: Version, audit: Audit) -> Bool {
+  has_changed = @version != version
+  has_grown = version.size > @tail.offset
+  reads_again = match audit {
+    :no_files => has_changed and not has_grown
+    :changed_files => has_changed or @needs_audit
+    :all_files => true
+  }
+
+  if reads_again { return not @tail.is_intact(file) }
+  has_changed and not @tail.ends_as_it_did(file)
+}
+
+fn log_rejection(name: Str, line_number: Int, flaw: relations.Flaw, count: Int) {
+  if count <= max_logged_rejections {
+    Log.line("enough: {name}, line {line_number}: {flaw.message}")
+  } else if count == max_logged_rejections + 1 {
+    Log.line("enough: {name} has more bad lines, which are only counted")
+  }
+}
