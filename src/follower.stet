@@ -41,18 +41,23 @@ pub fn Follower.new() -> Follower { Follower { pool: Pool.new() } }
 // Reads what's new, and withdraws each file that has gone or can't be read.
 pub fn Follower.catch_up(edit self, folder: io.Folder, audit: Audit) -> Status {
   var problems = Set<Text>(), found = Set<FileId>()
-  entries = folder.walk(enter: name => not is_ignored(name), on_failure: (_, failure) => {
-    problems.add(failure.unquoted())
-  })
 
-  for entry in entries {
-    if entry.stat.kind is :folder or is_ignored(entry.name) { continue }
-    id = @follow(folder, entry.name, audit) catch failure {
+  // `walk` would give up on a whole folder if it couldn't look up one entry.
+  var names = folder.list_names(), next = 0
+  while next < names.size {
+    name = names[next]
+    next += 1
+    if is_ignored(name) { continue }
+
+    {
+      if folder.stat(name)?.kind == :folder {
+        names.append(folder.list_names(name).map(inner => "{name}/{inner}"))
+      } else {
+        _ = found.add(@follow(folder, name, audit))
+      }
+    } catch failure {
       if failure.reason is not :missing { problems.add(failure.unquoted()) }
-      continue
     }
-
-    found.add(id)
   }
 
   for id in @files.keys() {
@@ -69,6 +74,8 @@ pub fn Follower.catch_up(edit self, folder: io.Folder, audit: Audit) -> Status {
   @problems = problems
   @status()
 }
+
+pub fn Follower.each_in_core<E>(edit self, handle: fn(Str) fails E) { @pool.each_in_core(handle) }
 
 fn Follower.status(edit self) -> Status {
   var rejected_lines = 0
