@@ -25,7 +25,7 @@ fn count(path: Path, goal: Goal) -> u8 {
   status = follower.catch_up(io.Folder.open_to_read(path), :no_files)
   Console.print(status.summary())
   if not follower.problems.is_empty() { return trouble }
-  if status.counts.excess() >= goal.excess { 0 } else { not_enough }
+  if status.counts.is_enough(goal.excess) { 0 } else { not_enough }
 }
 
 fn print_core(path: Path) -> u8 {

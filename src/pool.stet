@@ -12,6 +12,7 @@ pub data Counts {
 }
 
 pub fn Counts.excess(self) -> Int { @core_relations - @core_primes }
+pub fn Counts.is_enough(self, needed_excess: Int) -> Bool { @excess() >= needed_excess }
 
 // A withdrawn relation keeps its row, which is absent until the relation is found again.
 pub type Pool {

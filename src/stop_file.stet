@@ -1,0 +1,35 @@
+// The file whose presence tells the workers to stop. A person may make it too, so the watcher marks
+// its own, and leaves any other alone.
+import io
+
+pub const name = "STOP"
+
+// It's a comment, so a copy of the file does no harm among the relations.
+const mark = "# enough relations to stop: "
+const max_bytes = 1024
+
+pub type Found = missing | ours | foreign
+pub type Step = leave | write | take_back
+
+pub table next_step(found: Found, is_enough: Bool) -> Step {
+  :missing | true  => :write
+  :ours    | false => :take_back
+  _        | _     => :leave
+}
+
+pub fn inspect(folder: io.Folder) -> Found {
+  contents = folder.read(name, max_bytes) catch failure {
+    return match failure.reason {
+      :missing => :missing
+      :too_large | :is_folder | :not_file | :link | :denied => :foreign
+      else => fail failure
+    }
+  }
+
+  if contents.starts_with(mark) { :ours } else { :foreign }
+}
+
+// The file appears whole, and never in place of another.
+pub fn write(folder: io.Folder, summary: Str) { folder.save_new(name, "{mark}{summary}\n") }
+
+pub fn take_back(folder: io.Folder) { folder.remove(name) }
