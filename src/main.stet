@@ -1,22 +1,32 @@
 import cli
 import io
 import system
+import ./daemon
 import ./follower { Follower }
 
 // Follows the relations that workers write to a folder, and says when there are enough.
 type Command =
+  | watch(folder: cli.File, Watching)  // keep FOLDER/STOP in step with the relations
   | count(folder: cli.File, Goal)  // print the counts, and exit with 0 if there's enough, or else 1
-  | core(folder: cli.File)         // print the useful relations
+  | core(folder: cli.File)  // print the useful relations
+
+data Watching {
+  excess: Excess = default_excess,  // how many more relations than primes the core needs
+  poll: Poll = 10s,                 // how often to look for changes that inotify doesn't report
+}
 
 data Goal {
-  excess: Excess = 64,  // how many more relations than primes the core needs
+  excess: Excess = default_excess,  // how many more relations than primes the core needs
 }
 
 Command is cli.Cli
+Watching is cli.Cli { excess as "--excess N", poll as "--poll DURATION" }
 Goal is cli.Cli { excess as "--excess N" }
 
 type Excess = Int where it >= 1
+type Poll = Duration where it >= 1s
 
+const default_excess = 64
 const not_enough: u8 = 1
 const trouble: u8 = 2
 
@@ -37,6 +47,10 @@ fn print_core(path: Path) -> u8 {
 
 fn run(command: Command) -> u8 {
   match command {
+    :watch(folder, options) => {
+      daemon.run(folder.path(), options.excess, options.poll)
+      0
+    }
     :count(folder, goal) => count(folder.path(), goal)
     :core(folder) => print_core(folder.path())
   }
@@ -45,6 +59,11 @@ fn run(command: Command) -> u8 {
 fn main() -> u8 {
   command = cli.read<Command>("enough") catch e { return cli.report(e) }
   run(command) catch e {
-    io.report(trouble, "enough: {system.unquoted_line(e.unquoted())}")
+    message = match e {
+      io.Error(failure) => failure.unquoted()
+      daemon.CannotWatch(reason) => reason.message
+    }
+
+    io.report(trouble, "enough: {system.unquoted_line(message)}")
   }
 }

@@ -1,5 +1,8 @@
 // These tests run the real main on a simulated machine.
-import server/scenarios { CommandResult, main_host, run_command, write_file }
+import server/scenarios {
+  CommandResult, becomes_true, consistently, main_host, read_file, remove_file, run_command,
+  set_disk_fault, start_command, wait, write_file,
+}
 
 // The core of these two has four relations and three primes. 77 has the only 11, and without it 14
 // has the only 7.
@@ -53,5 +56,82 @@ test "a wrong command line is refused" with scenarios {
     expect run_command("count work --excess 0").exit_code == 2
     expect run_command("count work/a").exit_code == 2
     expect run_command("--help").stdout.contains("usage")
+  })
+}
+
+fn is_stopped() -> Bool { read_file("work/STOP") is not none }
+
+test "watch answers a change at once, without waiting to poll" with scenarios {
+  with_files(() => {
+    watch = start_command("watch work --excess 2 --poll 1h")
+    expect consistently(5s, () => not is_stopped())
+
+    write_file("work/copy", first + second)
+    expect consistently(5s, () => not is_stopped())
+
+    write_file("work/c", "30: 2 3 5\n")
+    expect becomes_true(2s, () => is_stopped())
+
+    remove_file("work/a")
+    expect consistently(5s, () => is_stopped())
+
+    remove_file("work/copy")
+    expect becomes_true(2s, () => not is_stopped())
+    expect watch.stderr() == "" and watch.exit_code() is none
+    watch.signal(:kill)
+  })
+}
+
+test "without inotify, watch polls" with scenarios {
+  with_files(() => {
+    main_host().edit_disk(disk => { disk.max_watches = 0 })
+    watch = start_command("watch work --excess 2 --poll 5s")
+    wait(2s)
+    write_file("work/c", "30: 2 3 5\n")
+    expect becomes_true(5s, () => is_stopped()) and watch.stderr().contains("only polling")
+    watch.signal(:kill)
+  })
+}
+
+test "a stop file that can't be written is reported once, and written later" with scenarios {
+  with_files(() => {
+    set_disk_fault(:full)
+    watch = start_command("watch work --excess 1")
+    expect consistently(30s, () => not is_stopped())
+    expect watch.stderr().count("will try again") == 1
+
+    set_disk_fault(:ok)
+    expect becomes_true(11s, () => is_stopped())
+    watch.signal(:kill)
+  })
+}
+
+test "a second watcher is refused, and count works beside the first" with scenarios {
+  with_files(() => {
+    watch = start_command("watch work --excess 1")
+    expect becomes_true(2s, () => is_stopped())
+    expect run_command("watch work --excess 9")
+      == CommandResult { exit_code: 2, stderr: "enough: another watcher is following work\n" }
+    expect run_command("count work --excess 1").exit_code == 0 and is_stopped()
+    watch.signal(:kill)
+  })
+}
+
+test "whatever fails, the next run stops the workers and their files are whole" with scenarios {
+  with_files(() => {
+    simulate(() => {
+      interrupted = start_command("watch work --excess 1")
+      wait(500ms)
+      interrupted.signal(:kill)
+    })
+
+    watch = start_command("watch work --excess 1")
+    expect becomes_true(2s, () => {
+      read_file("work/STOP")
+        == "# enough relations to stop: files=2 rejected=0 relations=6 core=4 primes=3 excess=1\n"
+    })
+
+    expect read_file("work/a") == first and read_file("work/b") == second
+    watch.signal(:kill)
   })
 }

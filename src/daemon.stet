@@ -1,0 +1,80 @@
+// The loop that keeps a watcher running. It has nothing to save, so a signal may just end it.
+import file_watch { TreeWatch }
+import io
+import system
+import tasks
+import ./follower { Audit }
+import ./watcher { Watcher }
+
+// Busy workers write all the time, so their lines are gathered for this long.
+const rest = 1s
+const audit_interval = 10m
+
+pub data CannotWatch { message: Text }
+
+pub fn run(path: Path, needed_excess: Int, poll: Duration) {
+  folder = io.Folder.open_to_edit(path)
+  _lock = folder.lock(0s) catch io.Error { reason: :busy, .. } {
+    fail CannotWatch { message: "another watcher is following {folder.name}" }
+  }
+
+  // The watch starts before the first look, so that no change falls between them.
+  var changes = start_watch(path), watcher = Watcher.new(needed_excess)
+  var last_audit = Clock.monotonic(), last_failure: io.Error? = none
+  loop {
+    var audit = Audit.no_files
+    if Clock.monotonic() - last_audit >= audit_interval {
+      audit = :changed_files
+      last_audit = Clock.monotonic()
+    }
+
+    // If a full disk ended the watcher, the workers would never be told to stop.
+    failure = try_update(edit watcher, path, folder, audit)
+    if failure is some(cause) and failure != last_failure {
+      Log.line("enough: will try again: {system.unquoted_line(cause.unquoted())}")
+    }
+
+    last_failure = failure
+    if tasks.sleep(rest) is not :woke { return }
+    wait_for_change(edit changes, poll - rest)
+  }
+}
+
+fn try_update(edit watcher: Watcher, path: Path, folder: io.Folder, audit: Audit) -> io.Error? {
+  {
+    // The workers would never see a stop file in a folder that has lost its name.
+    if not (io.stat(path) is some(named)
+        and folder.stat() is some(held)
+        and named.is_same_file(held)) {
+      fail CannotWatch { message: "{folder.name} was removed or replaced" }
+    }
+
+    watcher.update(folder, audit)
+    none
+  } catch io.Error(failure) {
+    failure
+  }
+}
+
+fn start_watch(path: Path) -> TreeWatch? {
+  some(file_watch.watch_tree(path, [])) catch failure {
+    log_polling(failure)
+    none
+  }
+}
+
+// inotify only shortens the wait. It hears nothing of what other machines write to a shared disk.
+fn wait_for_change(edit changes: TreeWatch?, limit: Duration) {
+  if edit changes is some(watch) {
+    _ = tasks.limit_waits(limit, () => watch.next()) catch failure {
+      log_polling(failure)
+      changes = none
+    }
+  } else {
+    _ = tasks.sleep(limit)
+  }
+}
+
+fn log_polling(failure: io.Error) {
+  Log.line("enough: only polling, as inotify failed: {system.unquoted_line(failure.unquoted())}")
+}
