@@ -1,5 +1,5 @@
 // The accepted relations, each once, with the files that they were found in.
-import ./pruning { Matrix }
+import ./pruning { Matrix, has_no_repeats }
 import ./relations { Relation }
 
 // A file is known by its inode, so a rename or a second hard link changes nothing.
@@ -67,17 +67,31 @@ pub fn Pool.each_in_core<E>(edit self, handle: fn(Str) fails E) {
 }
 
 fn Pool.define(edit self, take relation: Relation) -> Size {
-  var columns = List<u32>()
-  columns.reserve(relation.odd_primes.size)
-  for prime in relation.odd_primes { columns.push(column_of(edit @primes, prime)) }
-
+  columns = columns_of(edit @primes, relation.odd_primes)
   @texts.add(relation.text)
   @holders.push(0)
   @matrix.define(columns)
 }
 
-fn column_of(edit primes: Set<Int>, prime: Int) -> u32 {
-  if primes.position(prime) is some(column) { return u32(column) }
-  primes.add(prime)
-  u32(primes.size - 1)
+// Returns each prime's column, and gives a new prime the next one.
+fn columns_of(edit known: Set<Int>, primes: [Int]) -> List<u32> {
+  claim (old known).keys().is_prefix_of(known.keys())
+  claim result.size == primes.size
+  claim every i in 0..primes.size { known.position(primes[i]) == Int(result[i]) }
+
+  var columns = List<u32>()
+  columns.reserve(primes.size)
+  for at, prime in primes {
+    invariant (old known).keys().is_prefix_of(known.keys()) and columns.size == at
+    invariant every i in 0..at { known.position(primes[i]) == Int(columns[i]) }
+
+    if known.position(prime) is some(column) {
+      columns.push(u32(column))
+    } else {
+      columns.push(u32(known.size))
+      known.add(prime)
+    }
+  }
+
+  columns
 }

@@ -1,6 +1,7 @@
 // Reads and verifies a line such as `-360: 2^3 3 3 5  # a worker's note`.
 import big
 import ./primes
+import ./pruning { has_no_repeats }
 
 // Relations are small. Without a limit, a file of garbage could take any time and memory.
 pub const max_line_bytes = 4096
@@ -20,10 +21,17 @@ pub type Relation {
   pub readonly text: Text,  // the same for every way of writing the relation
   pub readonly odd_primes: List<Int>,
 }
+  claim has_no_repeats(@odd_primes)
 
 pub type Line = blank | accepted(Relation) | rejected(Flaw)
 
-data Factor { prime: Int, power: Int }
+data Factor { prime: Int, power: Int } where prime >= 0 and power >= 1
+
+spec fn are_ascending(factors: [Factor]) -> Bool {
+  every i in 0..factors.size {
+    every j in 0..i { factors[j].prime < factors[i].prime }
+  }
+}
 
 pub fn read_line(line: [u8]) -> Line {
   if line.size > max_line_bytes { return :rejected(:too_long) }
@@ -58,9 +66,14 @@ fn read_factor(word: Str) -> Factor {
 
 // Returns the factors in order, with each prime once.
 fn merged(take factors: List<Factor>) -> List<Factor> {
+  claim are_ascending(result)
+
   factors.sort_by(factor => factor.prime)
   var distinct = List<Factor>()
-  for factor in factors {
+  for at, factor in factors {
+    invariant are_ascending(distinct)
+    invariant every done in distinct { at > 0 and done.prime <= factors[at - 1].prime }
+
     if edit distinct.last() is some(last) and last.prime == factor.prime {
       last.power += factor.power
     } else {
@@ -98,7 +111,17 @@ fn spelling(value: big.Integer, factors: [Factor]) -> Text {
 }
 
 fn odd_primes(value: big.Integer, factors: [Factor]) -> List<Int> {
-  var odd = factors.filter_map(factor => if factor.power % 2 == 1 { factor.prime } else { none })
+  proved require are_ascending(factors)
+  claim has_no_repeats(result)
+
+  var odd = List<Int>()
+  for at, factor in factors {
+    invariant has_no_repeats(odd)
+    invariant every prime in odd { at > 0 and 0 <= prime <= factors[at - 1].prime }
+
+    if factor.power % 2 == 1 { odd.push(factor.prime) }
+  }
+
   if value.negative { odd.push(sign) }
   odd
 }
