@@ -1,5 +1,5 @@
 // The accepted relations, each once, with the files that they were found in.
-import ./pruning { Matrix, has_no_repeats }
+import ./pruning { Matrix }
 import ./relations { Relation }
 
 // A file is known by its inode, so a rename or a second hard link changes nothing.
@@ -23,10 +23,41 @@ pub type Pool {
   holders: List<Int> = [],  // for each row, how many files have it
   held_rows: Int = 0,
 }
+  claim @texts.size == @matrix.size() and @holders.size == @matrix.size()
+  claim every _, rows in @rows_in {
+    every row in rows { row < @holders.size }
+  }
+  claim every row in 0..@holders.size { @holders[row] == holders_of(@rows_in, row) }
+  claim @held_rows == @holders.count(count => count > 0)
+
+  // A relation takes part in pruning exactly while some file has it.
+  claim every row in 0..@holders.size { @matrix.is_present(row) == (holders_of(@rows_in, row) > 0) }
+
+spec fn holders_of(rows_in: Map<FileId, Set<Size>>, row: Size) -> Int {
+  rows_in.values().count(rows => rows.has(row))
+}
+
+spec fn Pool.has(self, file: FileId, text: Text) -> Bool {
+  @texts.position(text) is some(row) and @rows_in.get(file) is some(rows) and rows.has(row)
+}
 
 pub fn Pool.new() -> Pool { Pool { matrix: Matrix.new() } }
 
 pub fn Pool.add(edit self, file: FileId, take relation: Relation) {
+  claim every other: FileId {
+    every text: Text {
+      @has(other, text)
+        == ((old self).has(other, text) or other == file and text == (old relation).text)
+    }
+  }
+
+  // A copy changes neither the count nor anything that the core depends on.
+  claim every other: FileId {
+    if (old self).has(other, (old relation).text) {
+      @held_rows == old @held_rows and identical(@matrix, old @matrix)
+    }
+  }
+
   row = @texts.position(relation.text) else @define(relation)
   if not @rows_in.get_or_insert(file, Set()).add(row) { return }
 
@@ -38,8 +69,22 @@ pub fn Pool.add(edit self, file: FileId, take relation: Relation) {
 }
 
 pub fn Pool.withdraw(edit self, file: FileId) {
+  claim every other: FileId {
+    every text: Text {
+      @has(other, text) == ((old self).has(other, text) and other != file)
+    }
+  }
+
   rows = @rows_in.swap_remove(file) else return
   for row in rows {
+    invariant @holders.size == (old @holders).size and @matrix.size() == @holders.size
+    invariant every r in 0..@holders.size {
+      @holders[r] == holders_of(@rows_in, r) + Int(_rest.has(r))
+    }
+
+    invariant every r in 0..@holders.size { @matrix.is_present(r) == (@holders[r] > 0) }
+    invariant @held_rows == @holders.count(count => count > 0)
+
     @holders[row] -= 1
     if @holders[row] == 0 {
       @matrix.remove(row)
@@ -50,6 +95,9 @@ pub fn Pool.withdraw(edit self, file: FileId) {
 
 // Pruning waits until its result is asked for, so that many changes share one pass.
 pub fn Pool.counts(edit self) -> Counts {
+  claim result.relations == range_list(0, @texts.size).count(row => holders_of(@rows_in, row) > 0)
+  claim result.core_relations == @matrix.useful_rows().count(is_useful => is_useful)
+
   @matrix.settle()
   Counts {
     relations: @held_rows,
@@ -67,6 +115,8 @@ pub fn Pool.each_in_core<E>(edit self, handle: fn(Str) fails E) {
 }
 
 fn Pool.define(edit self, take relation: Relation) -> Size {
+  proved require not @texts.has(relation.text)
+
   columns = columns_of(edit @primes, relation.odd_primes)
   @texts.add(relation.text)
   @holders.push(0)

@@ -33,6 +33,11 @@ spec fn are_ascending(factors: [Factor]) -> Bool {
   }
 }
 
+spec fn product_of(factors: [Factor]) -> Int {
+  last = factors.last() else return 1
+  product_of(factors[..factors.size - 1]) * last.prime.power(last.power)
+}
+
 pub fn read_line(line: [u8]) -> Line {
   if line.size > max_line_bytes { return :rejected(:too_long) }
   (record, _note) = line.cut('#')
@@ -85,11 +90,20 @@ fn merged(take factors: List<Factor>) -> List<Factor> {
 }
 
 fn verify(value: big.Integer, factors: [Factor]) {
+  claim if succeeds { value.value().abs() == product_of(factors) }
+  claim if succeeds {
+    every factor in factors { primes.is_prime(factor.prime) }
+  }
+
   if not factors.all(factor => primes.is_prime(factor.prime)) { fail Flaw.not_prime }
 
   var product = big.Integer.from_int(if value.negative { -1 } else { 1 })
-  for factor in factors {
-    for _ in 0..factor.power {
+  for at, factor in factors {
+    invariant product.value().abs() == product_of(factors[..at])
+
+    for done in 0..factor.power {
+      invariant product.value().abs() == product_of(factors[..at]) * factor.prime.power(done)
+
       product = product.mul_int(factor.prime)
 
       // Giving up early keeps a huge power cheap.
