@@ -3,6 +3,8 @@ import io
 import system
 import ./daemon
 import ./follower { Follower }
+import ./stop_file
+import ./watcher { Watcher }
 
 // Follows the relations that workers write to a folder, and says when there are enough.
 type Command =
@@ -29,6 +31,23 @@ type Poll = Duration where it >= 1s
 const default_excess = 64
 const not_enough: u8 = 1
 const trouble: u8 = 2
+
+// The stop file is all that the program changes, and only `Watcher.update` does that.
+claim before io.Folder.save_new(_, name, _, _, _) { name == "STOP" }
+claim before io.Folder.remove(_, name, _) { name == "STOP" }
+claim never uses io.Folder.save_new except [stop_file.write]
+claim never uses io.Folder.remove except [stop_file.take_back]
+claim never uses stop_file.write except [Watcher.update]
+claim never uses stop_file.take_back except [Watcher.update]
+
+claim never uses files except [
+  files.read,
+  io.Folder.open_to_edit,
+  io.Folder.lock,
+  io.Folder.sync_tree,
+  io.Folder.save_new,
+  io.Folder.remove,
+]
 
 fn count(path: Path, goal: Goal) -> u8 {
   var follower = Follower.new()

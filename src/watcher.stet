@@ -10,6 +10,18 @@ pub fn Watcher.new(needed_excess: Int) -> Watcher {
 }
 
 pub fn Watcher.update(edit self, folder: io.Folder, audit: Audit) {
+  claim before stop_file.write(_, _) {
+    last Follower.catch_up returned seen
+      and seen.counts.core_relations - seen.counts.core_primes >= old @needed_excess
+  }
+
+  claim before stop_file.take_back(_) {
+    last Follower.catch_up returned seen
+      and seen.counts.core_relations - seen.counts.core_primes < old @needed_excess
+  }
+
+  claim before stop_file.take_back(_) { last stop_file.inspect returned :ours }
+
   glance = @look(folder, audit)
   step = @next_step(folder, glance)
   if step is :leave { return }
