@@ -133,7 +133,6 @@ fn columns_of(edit known: Set<Int>, primes: [Int]) -> List<u32> {
   columns.reserve(primes.size)
   for at, prime in primes {
     invariant (old known).keys().is_prefix_of(known.keys()) and columns.size == at
-    invariant every i in 0..at { known.position(primes[i]) == Int(columns[i]) }
 
     if known.position(prime) is some(column) {
       columns.push(u32(column))

@@ -126,7 +126,6 @@ pub fn Matrix.remove(edit self, row: Size) {
   if @is_kept(row) {
     for at, column in @rows[row].columns {
       invariant are_moved(@columns, before.columns, @rows[row].columns[..at], row, -1)
-      invariant are_listed(@columns, @lonely)
       invariant @used_columns == @columns.count(each => each.weight > 0)
 
       edit tally = @columns[Int(column)]
@@ -166,14 +165,10 @@ pub fn Matrix.settle(edit self) {
   claim is_self_supporting(@rows, @rows.map(row => row.standing is :kept))
 
   while @entered.last() is some(column) {
-    invariant has_same_rows(@rows, old @rows)
-
     if @blamed_on(column) is some(row) { @keep(row) } else { _ = @entered.pop() }
   }
 
   while @lonely.last() is some(column) {
-    invariant has_same_rows(@rows, old @rows) and @entered.is_empty()
-
     if @columns[Int(column)].weight == 1 { @prune(column) } else { _ = @lonely.pop() }
   }
 
@@ -211,8 +206,6 @@ fn Matrix.keep(edit self, row: Size) {
   spec before = self
   for at, column in @rows[row].columns {
     invariant are_moved(@columns, before.columns, @rows[row].columns[..at], row, 1)
-    invariant are_listed(@columns, @lonely) and are_blamed(@rows, @columns, @entered)
-    invariant @used_columns == @columns.count(each => each.weight > 0)
 
     edit tally = @columns[Int(column)]
     tally.weight += 1

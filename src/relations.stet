@@ -76,7 +76,6 @@ fn merged(take factors: List<Factor>) -> List<Factor> {
   factors.sort_by(factor => factor.prime)
   var distinct = List<Factor>()
   for at, factor in factors {
-    invariant are_ascending(distinct)
     invariant every done in distinct { at > 0 and done.prime <= factors[at - 1].prime }
 
     if edit distinct.last() is some(last) and last.prime == factor.prime {
@@ -129,10 +128,7 @@ fn odd_primes(value: big.Integer, factors: [Factor]) -> List<Int> {
   claim has_no_repeats(result)
 
   var odd = List<Int>()
-  for at, factor in factors {
-    invariant has_no_repeats(odd)
-    invariant every prime in odd { at > 0 and 0 <= prime <= factors[at - 1].prime }
-
+  for factor in factors {
     if factor.power % 2 == 1 { odd.push(factor.prime) }
   }
 

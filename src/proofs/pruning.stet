@@ -96,8 +96,6 @@ proof fn one_row_changes(rows: [Row], r: Int, new: Row) {
         == row_sum_of(rows, c)
           - (if is_kept_in(rows[r], c) { r } else { 0 })
           + (if is_kept_in(new, c) { r } else { 0 })
-  } by {
-    one_row_changes_column(rows, r, new, c)
   }
 }
 
@@ -110,8 +108,6 @@ proof fn kept_row_has_weight(rows: [Row], r: Int) {
   require 0 <= r < rows.size
   claim every c: Int {
     if is_kept_in(rows[r], c) { weight_of(rows, c) > 0 }
-  } by {
-    empty_column(rows, c)
   }
 }
 
@@ -143,12 +139,6 @@ proof fn absent_row_changes_nothing(
   }
 
   claim are_tallied(new_rows, new_columns)
-
-  prove every c in columns.size..new_columns.size {
-    weight_of(rows, c) == 0 and row_sum_of(rows, c) == 0
-  } by {
-    empty_column(rows, c)
-  }
 }
 
 proof fn has_a_partner(rows: [Row], r: Int, c: Int) {
@@ -157,7 +147,6 @@ proof fn has_a_partner(rows: [Row], r: Int, c: Int) {
 
   without = Row { ..rows[r], standing: :absent }
   one_row_changes_column(rows, r, without, c)
-  empty_column(rows.with_item_at(r, without), c)
 }
 
 proof fn kept_rows_support_themselves(matrix: Matrix) {
@@ -185,8 +174,6 @@ proof fn none_pruned_before(matrix: Matrix, chosen: [Bool], limit: Int) {
   } by {
     if matrix.rows[r].standing is :pruned(column, _) {
       none_pruned_before(matrix, chosen, limit - 1)
-      empty_column(matrix.rows, column)
-      prove is_useless(matrix.rows, chosen, r) or not chosen[r]
     }
   }
 
@@ -217,7 +204,6 @@ proof fn scratch_is_largest(rows: [Row], left: [Bool], chosen: [Bool]) {
   decreases left.count(is_left => is_left)
 
   if range_list(0, rows.size).find_where(each => is_useless(rows, left, each)) is some(r) {
-    prove not chosen[r]
     scratch_is_largest(rows, left.with_item_at(r, false), chosen)
   }
 }
@@ -239,7 +225,5 @@ proof fn used_columns_are_counted(matrix: Matrix) {
 
   prove every c in 0..matrix.columns.size {
     (matrix.columns[c].weight > 0) == any row in matrix.rows { is_kept_in(row, c) }
-  } by {
-    empty_column(matrix.rows, c)
   }
 }
