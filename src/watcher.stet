@@ -45,8 +45,14 @@ pub fn Watcher.update(edit self, folder: io.Folder, audit: Audit) {
 
 fn Watcher.look(edit self, folder: io.Folder, audit: Audit) -> Status {
   status = @follower.catch_up(folder, audit)
-  if @printed != status { Console.print(status.summary()) }
-  @printed = status
+
+  // Bad lines alone aren't news. If this output goes to a file in the folder, each line of it is
+  // one.
+  if @printed?.counts != status.counts or @printed?.files != status.files {
+    Console.print(status.summary())
+    @printed = status
+  }
+
   status
 }
 

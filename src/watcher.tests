@@ -82,3 +82,13 @@ test "a stop file that outlasts a power cut has its relations with it" {
     expect io.read_text("work/a") == three + fourth and stop_file.inspect(work()) == :ours
   }
 }
+
+test "a log that's kept in the folder doesn't feed itself" {
+  var watcher = Watcher.new(1)
+  for _ in 0..5 {
+    work().save("log", Console.out)
+    expect not watcher.stops()
+  }
+
+  expect printed().size == 1
+}
