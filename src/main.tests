@@ -1,4 +1,5 @@
 // These tests run the real main on a simulated machine.
+import sim
 import server/scenarios {
   CommandResult, becomes_true, consistently, main_host, read_file, remove_file, run_command,
   set_disk_fault, start_command, wait, write_file,
@@ -132,6 +133,47 @@ test "whatever fails, the next run stops the workers and their files are whole" 
     })
 
     expect read_file("work/a") == first and read_file("work/b") == second
+    watch.signal(:kill)
+  })
+}
+
+test "an edit that a quick look misses is found within ten minutes" with scenarios {
+  with_files(() => {
+    padding = "#\n".repeat(200)
+    write_file("work/c", "30: 2 3 5\n{padding}")
+    watch = start_command("watch work --excess 2")
+    expect becomes_true(2s, () => is_stopped())
+
+    write_file("work/c", "31: 2 3 5\n{padding}{padding}")
+    expect consistently(20s, () => is_stopped())
+    wait(10m)
+    expect not is_stopped()
+    watch.signal(:kill)
+  })
+}
+
+test "a file that's moved at any point of a look is counted in the end" with scenarios {
+  with_files(() => {
+    operation = each(1..=120)
+    (watch, moved) = sim.pause_at_file_operation(
+      operation,
+      1m,
+      () => {
+        started = start_command("watch work --excess 1")
+        wait(500ms)
+        started
+      },
+      _ => {
+        write_file("work/0", second)
+        remove_file("work/b")
+      },
+    )
+
+    if operation == 120 { expect moved is none }  // So no operation was left out.
+    wait(3s)
+    expect is_stopped() and watch.stderr() == ""
+    expect watch.stdout().lines().last_where(line => line.starts_with("files"))
+      == "files=2 rejected=0 relations=6 core=4 primes=3 excess=1"
     watch.signal(:kill)
   })
 }

@@ -92,3 +92,11 @@ test "a log that's kept in the folder doesn't feed itself" {
 
   expect printed().size == 1
 }
+
+test "a subfolder that can't be read doesn't hold up the stop file" {
+  work().save("a", three + fourth)
+  work().make_folders("lost+found")
+  file_details.chmod("work/lost+found", 0)
+  var watcher = Watcher.new(1)
+  expect watcher.stops() and Log.lines.size == 1
+}
