@@ -25,7 +25,7 @@ Here four workers factor random numbers until they're told to stop:
 
 The watcher prints lines like this one, where `relations` counts the distinct ones, and `core` and `primes` are what pruning leaves:
 
-    files=4 rejected=0 relations=3600 core=468 primes=352 excess=116
+    files=4 rejected=0 relations=2400 core=267 primes=186 excess=81
 
 ## Relations
 A line has a value of any sign, a colon and the value's primes, in any order. These two are the same relation:
@@ -48,7 +48,7 @@ On four cores, five million relations of 60 digits take 13 s and 2 GB to load. A
 The check of a line's product, made on every line, is proved to pass only if the factors multiply to the value's magnitude.
 
 ## What's only tested
-- Reading a line, the test of primality, finding the primes with odd powers, giving equal relations the same spelling, and printing the results.
+- Reading a line, the test of primality, finding the primes with odd powers, giving equal relations the same spelling, handing their primes to the pruner, and passing its results on to the output and the stop file.
 - Noticing that a file has grown, or has been renamed, rewritten or withdrawn. The tests compare random changes with a slow model.
 - Recognizing the watcher's own stop file, and that it does get written and removed, even after a full disk, a kill or a power cut.
 - The built program, with real workers at once (test/watch.sh), and against a separate model on 200,000 relations (test/large.py). A network disk hasn't been tried.

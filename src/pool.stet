@@ -97,6 +97,7 @@ pub fn Pool.withdraw(edit self, file: FileId) {
 pub fn Pool.counts(edit self) -> Counts {
   claim result.relations == range_list(0, @texts.size).count(row => holders_of(@rows_in, row) > 0)
   claim result.core_relations == @matrix.useful_rows().count(is_useful => is_useful)
+  claim result.core_primes == @matrix.used_columns
 
   @matrix.settle()
   Counts {
