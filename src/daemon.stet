@@ -20,12 +20,12 @@ pub fn run(path: Path, needed_excess: Int, poll: Duration) {
 
   // The watch starts before the first look, so that no change falls between them.
   var changes = start_watch(path), watcher = Watcher.new(needed_excess)
-  var last_audit = Clock.monotonic(), last_failure: io.Error? = none
+  var next_audit = Clock.monotonic() + audit_interval, last_failure: io.Error? = none
   loop {
     var audit = Audit.no_files
-    if Clock.monotonic() - last_audit >= audit_interval {
+    if Clock.monotonic() >= next_audit {
       audit = :changed_files
-      last_audit = Clock.monotonic()
+      next_audit = Clock.monotonic() + audit_interval
     }
 
     // If a full disk ended the watcher, the workers would never be told to stop.
@@ -36,7 +36,8 @@ pub fn run(path: Path, needed_excess: Int, poll: Duration) {
 
     last_failure = failure
     if tasks.sleep(rest) is not :woke { return }
-    wait_for_change(edit changes, poll - rest)
+    until_audit = max(next_audit - Clock.monotonic(), 0s)
+    wait_for_change(edit changes, min(poll - rest, until_audit))
   }
 }
 

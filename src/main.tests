@@ -141,13 +141,19 @@ test "an edit that a quick look misses is found within ten minutes" with scenari
   with_files(() => {
     padding = "#\n".repeat(200)
     write_file("work/c", "30: 2 3 5\n{padding}")
-    watch = start_command("watch work --excess 2")
+    watch = start_command("watch work --excess 2{each("", " --poll 9m", " --poll 1h")}")
     expect becomes_true(2s, () => is_stopped())
 
     write_file("work/c", "31: 2 3 5\n{padding}{padding}")
     expect consistently(20s, () => is_stopped())
     wait(10m)
     expect not is_stopped()
+
+    // Audits go on, and the looks between them are still quick.
+    write_file("work/c", "30: 2 3 5\n{padding}{padding}{padding}")
+    expect consistently(20s, () => not is_stopped())
+    wait(10m)
+    expect is_stopped()
     watch.signal(:kill)
   })
 }
