@@ -4,6 +4,7 @@ import server/scenarios {
   CommandResult, becomes_true, consistently, main_host, read_file, remove_file, run_command,
   set_disk_fault, start_command, wait, write_file,
 }
+import ./model
 
 // The core of these two has four relations and three primes. 77 has the only 11, and without it 14
 // has the only 7.
@@ -20,6 +21,22 @@ test "count says whether there's enough" with scenarios {
     expect run_command("count work --excess 1") == CommandResult { stdout }
     expect run_command("count work --excess 2") == CommandResult { exit_code: 1, stdout }
     expect run_command("count work") == CommandResult { exit_code: 1, stdout }
+  })
+}
+
+// Each square is useful and brings no prime, so these have an excess of `count`.
+fn squares(count: Int) -> Text {
+  List.filled_by(count, n => model.line_for((n + 1) * (n + 1))).join("")
+}
+
+test "an excess of 64 is enough by default, and 63 isn't" with scenarios {
+  scenarios.run(main, autostart: false, files: [("work/a", squares(63))], () => {
+    watch = start_command("watch work")
+    expect consistently(5s, () => not is_stopped()) and run_command("count work").exit_code == 1
+
+    write_file("work/a", squares(64))
+    expect becomes_true(2s, () => is_stopped()) and run_command("count work").exit_code == 0
+    watch.signal(:kill)
   })
 }
 
@@ -56,6 +73,7 @@ test "a wrong command line is refused" with scenarios {
       == CommandResult { exit_code: 2, stderr: "enough: nowhere: no such file or folder\n" }
     expect run_command("count work --excess 0").exit_code == 2
     expect run_command("count work/a").exit_code == 2
+    expect run_command("watch work --poll 999ms").exit_code == 2
     expect run_command("--help").stdout.contains("usage")
   })
 }
@@ -94,12 +112,45 @@ test "without inotify, watch polls" with scenarios {
   })
 }
 
+test "it polls every ten seconds by default" with scenarios {
+  with_files(() => {
+    main_host().edit_disk(disk => { disk.max_watches = 0 })
+    watch = start_command("watch work --excess 2")
+    wait(500ms)
+    write_file("work/c", "30: 2 3 5\n")
+    expect consistently(9s, () => not is_stopped()) and becomes_true(1s, () => is_stopped())
+    watch.signal(:kill)
+  })
+}
+
+test "a busy worker gets one look a second" with scenarios {
+  with_files(() => {
+    watch = start_command("watch work")
+    for count in 1..=45 {
+      wait(100ms)
+      write_file("work/c", squares(count))
+    }
+
+    expect watch.stdout().lines().size == 5
+    watch.signal(:kill)
+  })
+}
+
 test "a stop file that can't be written is reported once, and written later" with scenarios {
   with_files(() => {
     set_disk_fault(:full)
     watch = start_command("watch work --excess 1")
     expect consistently(30s, () => not is_stopped())
     expect watch.stderr().count("will try again") == 1
+
+    set_disk_fault(:ok)
+    expect becomes_true(11s, () => is_stopped())
+
+    // The same failure is news once it has been over.
+    set_disk_fault(:full)
+    remove_file("work/STOP")
+    expect consistently(30s, () => not is_stopped())
+    expect watch.stderr().count("will try again") == 2
 
     set_disk_fault(:ok)
     expect becomes_true(11s, () => is_stopped())
