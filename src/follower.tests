@@ -1,5 +1,6 @@
 import random
 import system { FakeDisk, FakeLog }
+import unix
 import ./model
 
 with Fs, Disk, FileInfo, FileControl = FakeDisk.new(), Log = FakeLog.new()
@@ -19,6 +20,12 @@ fn Follower.relations_after(edit self, audit: Audit) -> Int {
   @catch_up(work(), audit).counts.relations
 }
 
+fn Follower.core_values(edit self) -> List<Int> {
+  var values = List<Int>()
+  @each_in_core(text => values.push(text.cut(':').0.to_int() else panic("it has a value")))
+  values.sorted()
+}
+
 test "folders are entered, and hidden names aren't" {
   work().make_folders("node/.old")
   append("node/a", lines_for([6]))
@@ -27,6 +34,107 @@ test "folders are entered, and hidden names aren't" {
   append(".b", lines_for([15]))
   var follower = Follower.new()
   expect follower.relations_after(:no_files) == 1
+}
+
+test "every other name is read, however deep it lies" {
+  work().make_folders("1/2/3/4/5")
+  name = each("1/2/3/4/5/a", "1/STOP", "NONSTOP", "STOP.1", "stop", "a.rels", "1/a.")
+  append(name, lines_for([6]))
+  var follower = Follower.new()
+  expect follower.relations_after(:no_files) == 1
+
+  work().remove(name)
+  expect follower.relations_after(:no_files) == 0
+}
+
+// Real disks do these things, and the fake one doesn't.
+type Quirk = same_inode | stopped_clock
+
+Quirk is FileInfo {
+  forward stat,
+    id_of,
+    open_parent,
+    read_folder,
+    read_names,
+    read_link_in,
+    disk_space,
+    get_attribute,
+    read_attributes,
+    check_access,
+    has_writer_in,
+    real_path_of,
+    take_cause,
+    forget_causes,
+    are_new_files_private
+
+  fn stat_of(self, file: system.OpenFile) -> FileInfo.stat_of {
+    answer = FileInfo.stat_of(file)
+    :ok(metadata) = answer else return answer
+    if metadata.kind is not :file { return answer }
+
+    tick = FileTime.from_seconds(0)
+    :ok(match self {
+      :same_inode => unix.Metadata { ..metadata, inode: 12 }
+      :stopped_clock => unix.Metadata { ..metadata, modified: tick, changed: tick }
+    })
+  }
+}
+
+test "files on two disks are two files, even with one inode number" {
+  work().make_folders("disk")
+  Fs.mount("work/disk")
+  append("a", lines_for([6]))
+  append("disk/a", lines_for([10, 15]))
+  with FileInfo = Quirk.same_inode {
+    var follower = Follower.new()
+    status = follower.catch_up(work(), :no_files)
+    expect status.files == 2 and status.counts.relations == 3
+
+    work().remove("a")
+    expect follower.relations_after(:no_files) == 2
+  }
+}
+
+test "within one tick of the disk's clock, growth shows at once, and a rewrite at the next audit" {
+  with FileInfo = Quirk.stopped_clock {
+    append("a", "6: 2 3\n")
+    var follower = Follower.new()
+    expect follower.relations_after(:no_files) == 1
+
+    append("a", "10: 2 5\n")
+    expect follower.relations_after(each(Audit.all)) == 2
+
+    overwrite("a", "6: 2 3\n10: 2 7\n")
+    expect follower.relations_after(:no_files) == 2
+    expect follower.relations_after(:changed_files) == 1
+  }
+}
+
+test "a settled file isn't read again, except by a full audit" {
+  with FileInfo = Quirk.stopped_clock {
+    append("a", "10: 2 5\n")
+    var follower = Follower.new()
+    expect follower.relations_after(:no_files) == 1
+    expect follower.relations_after(:changed_files) == 1
+
+    overwrite("a", "10: 2 7\n")
+    expect follower.relations_after(:changed_files) == 1
+    expect follower.relations_after(:all_files) == 0
+  }
+}
+
+test "a rewrite of the same size shows at once, even if its modification time is put back" {
+  rest = lines_for([6]).repeat(each(0, 100))
+  append("a", "10: 2 5\n{rest}")
+  var follower = Follower.new()
+  _ = follower.catch_up(work(), :no_files)
+
+  before = file_details.metadata_of(work().open("a"))
+  overwrite("a", "14: 2 7\n{rest}")
+  file_details.set_times("work/a", before.modified, before.accessed)
+  append("b", lines_for([56, 6, 24]))
+  _ = follower.catch_up(work(), :no_files)
+  expect follower.core_values() == [6, 14, 24, 56]
 }
 
 test "a file that's renamed or linked isn't taken for a new one" {
@@ -43,9 +151,10 @@ test "an edit in the middle of a growing file is found by the next audit" {
   append("a", "10: 2 5\n{rest}")
   var follower = Follower.new()
   expect follower.relations_after(:no_files) == 2
+  if each(false, true) { expect follower.relations_after(:changed_files) == 2 }
 
   overwrite("a", "10: 2 7\n{rest}{rest}")
-  expect follower.relations_after(:no_files) == 2 and follower.relations_after(:no_files) == 2
+  for _ in 0..each(2, 0) { expect follower.relations_after(:no_files) == 2 }
   expect follower.relations_after(each(Audit.changed_files, Audit.all_files)) == 1
 }
 
@@ -66,9 +175,14 @@ test "only a file's first few bad lines are logged" {
   append("a", "rubbish\n".repeat(50))
   var follower = Follower.new()
   expect follower.catch_up(work(), :no_files).rejected_lines == 50 and Log.lines.size == 4
+
+  overwrite("a", "nonsense\n")
+  expect follower.catch_up(work(), :no_files).rejected_lines == 1 and Log.lines.size == 5
 }
 
 type Action = add_value | add_half_line | copy_to | move_to | remove | overwrite | replace | cut
+
+const read_names: List<Text> = ["a", "b", "node/old/STOP"]
 
 // Returns the values of the finished lines that are sound.
 fn values_in(text: Str) -> List<Int> {
@@ -80,9 +194,10 @@ fn values_in(text: Str) -> List<Int> {
 
 test "it agrees with the model, whatever is done to the files" (actions: List<Action>, seed: u64) {
   var rng = random.new(seed), follower = Follower.new()
+  work().make_folders("node/old")
   for action in actions {
-    name = "f{rng.below(3)}"
-    other = "f{rng.below(3)}"
+    name = read_names[rng.below(read_names.size)]
+    other = if rng.below(8) == 0 { "node/.hidden" } else { read_names[rng.below(read_names.size)] }
     text = lines_for(List.filled_by(3, _ => 2 + rng.below(30)))
     append(name, "")
     match action {
@@ -97,12 +212,15 @@ test "it agrees with the model, whatever is done to the files" (actions: List<Ac
     }
 
     if rng.below(2) == 0 { continue }
-    values = work().list_names().flat_map(each => values_in(work().read_text(each)))
+    present = read_names.filter(each => work().exists(each))
+    values = present.flat_map(each => values_in(work().read_text(each)))
     core = model.core_of(values)
     expect follower.catch_up(work(), :no_files).counts == Counts {
       relations: Set.of(values).size,
       core_relations: core.size,
       core_primes: model.count_primes(core),
     }
+
+    expect follower.core_values() == core and follower.status().files == present.size
   }
 }

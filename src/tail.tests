@@ -54,3 +54,20 @@ test "an edit far from the end is noticed by the checksum" {
   file = file_with("14: 2 7\n{rest}")
   expect tail.ends_as_it_did(file) and not tail.is_intact(file)
 }
+
+test "a short write doesn't make it forget the bytes before" {
+  var tail = Tail.new()
+  _ = tail.read_all_of("10: 2 5\n")
+  _ = tail.read_all_of("10: 2 5\n\n")
+  expect not tail.ends_as_it_did(file_with("14: 2 7\n\n\n"))
+}
+
+test "the checksum covers every chunk of a large file" {
+  var tail = Tail.new(), contents = List.filled(2 * chunk_bytes + 1000, u8('#'))
+  contents[chunk_bytes + 7] = '\n'
+  _ = tail.read_all_of(contents)
+  expect tail.is_intact(file_with(contents))
+
+  contents[each(0, chunk_bytes - 1, chunk_bytes, 2 * chunk_bytes)] = 'x'
+  expect not tail.is_intact(file_with(contents))
+}
