@@ -9,6 +9,9 @@ with Fs, Disk, FileInfo, FileControl = FakeDisk.new(),
 const three = "6: 2 3\n10: 2 5\n15: 3 5\n"
 const fourth = "30: 2 3 5\n"
 
+// A quick look at a file that has grown doesn't reach back past this.
+const padding: Text = "#\n".repeat(200)
+
 fn work() -> io.Folder { io.Folder.open_or_create("work") }
 fn printed() -> List<Text> { Console.out.utf8_lossy().lines().map(line => copy line) }
 
@@ -45,12 +48,47 @@ test "a later run keeps the stop file only if its own goal is met" {
 }
 
 test "somebody else's stop file is left alone, and isn't read as relations" {
-  contents = each("", "stop, please\n", fourth, "x".repeat(5000))
+  contents = each(
+    "",
+    "stop, please\n",
+    fourth,
+    "x".repeat(5000),
+    "# stopped for the night\n",
+    "# enough relations to stop:\n",
+    "# it said: # enough relations to stop: files=1\n",
+  )
+
   work().save("STOP", contents)
   work().save("a", each(three, three + fourth))
   var watcher = Watcher.new(1)
   expect watcher.stops() and work().read_text("STOP") == contents
   expect printed().size == 1 and printed()[0].starts_with("files=1 rejected=0")
+}
+
+test "a folder or an unreadable file at the stop file's name is left alone" {
+  work().save("a", each(three, three + fourth))
+  if each(false, true) {
+    work().make_folders("STOP")
+  } else {
+    work().save("STOP", "stop, please\n", mode: 0o200)
+  }
+
+  var watcher = Watcher.new(1)
+  expect watcher.stops()
+}
+
+test "somebody else's stop file outlasts a failure of any call" {
+  work().save("a", each(three, three + fourth))
+  work().save("STOP", "stop, please\n")
+  folder = work()
+  var watcher = Watcher.new(1)
+  calls_before = each(0..=40)
+  Fs.failing_calls = [calls_before]
+  _ = watcher.update(folder, :no_files) catch _ {}
+  if calls_before == 40 { expect not Fs.failing_calls.is_empty() }  // So no call was left out.
+
+  Fs.failing_calls = []
+  expect work().read_text("STOP") == "stop, please\n"
 }
 
 test "a link at the stop file's name isn't followed" {
@@ -61,7 +99,6 @@ test "a link at the stop file's name isn't followed" {
 }
 
 test "an edit that a quick look misses doesn't stop the workers" {
-  padding = "#\n".repeat(200)
   work().save("a", three + padding)
   var watcher = Watcher.new(1)
   expect not watcher.stops()
@@ -70,6 +107,90 @@ test "an edit that a quick look misses doesn't stop the workers" {
   file.write_at(0, "#")
   file.add(fourth)
   expect not watcher.stops()
+}
+
+test "an edit that a quick look misses doesn't start the workers again" {
+  work().save("a", "#{fourth}{three}{padding}")
+  work().save("b", fourth)
+  var watcher = Watcher.new(1)
+  expect watcher.stops()
+
+  // The fourth relation moves from b to the top of a.
+  file = work().open_to_write("a")
+  file.write_at(0, " ")
+  file.add("#\n")
+  work().remove("b")
+  expect watcher.stops()
+}
+
+// Overwrites a file when a bad line is logged, which is in the middle of a look.
+type Meddler { folder: io.Folder, name: Text, contents: Text }
+
+Meddler is Log {
+  forward record, is_enabled
+
+  fn line(self, _line: LogLine) {
+    {
+      file = @folder.open_to_write(@name, durable: false)
+      file.resize(0)
+      file.add(@contents)
+    } catch _ {
+      panic("the disk works")
+    }
+  }
+}
+
+fn meddler(name: Str, contents: Str) -> Meddler { Meddler { folder: work(), name, contents } }
+
+// Gives z a bad line that only an audit will find, after it has been through the other files.
+fn spoil_z() {
+  file = work().open_to_write("z")
+  file.write_at(0, "?")
+  file.add("#\n")
+}
+
+test "a file that's emptied during the audit doesn't stop the workers" {
+  work().save("z", "#\n{three}{padding}")
+  var watcher = Watcher.new(1)
+  expect not watcher.stops()
+
+  work().save("a", fourth)
+  spoil_z()
+  with Log = meddler("a", "") { expect not watcher.stops() }
+}
+
+test "a file that comes back during the audit keeps the workers stopped" {
+  work().save("z", "#\n{three}{padding}")
+  work().save("a", fourth)
+  var watcher = Watcher.new(1)
+  expect watcher.stops()
+
+  work().remove("a")
+  spoil_z()
+  with Log = meddler("a", fourth) { expect watcher.stops() }
+}
+
+test "a stop file that somebody writes during the audit is left alone" {
+  work().save("z", "#\n{three}{padding}")
+  was_stopped = each(false, true)
+  if was_stopped { work().save("a", fourth) }
+  var watcher = Watcher.new(1)
+  expect watcher.stops() == was_stopped
+
+  if was_stopped { work().remove("a") } else { work().save("a", fourth) }
+  spoil_z()
+  with Log = meddler("STOP", "stop, please\n") { expect watcher.stops() }
+  expect work().read_text("STOP") == "stop, please\n"
+}
+
+test "the stop file has the counts that the audit found" {
+  work().save("z", "#\n{three}{padding}")
+  var watcher = Watcher.new(1)
+  expect not watcher.stops()
+
+  work().save("a", fourth)
+  spoil_z()
+  expect watcher.stops() and work().read_text("STOP").contains(" rejected=1 ")
 }
 
 test "a stop file that outlasts a power cut has its relations with it" {
@@ -81,6 +202,16 @@ test "a stop file that outlasts a power cut has its relations with it" {
   if io.exists("work/STOP") {
     expect io.read_text("work/a") == three + fourth and stop_file.inspect(work()) == :ours
   }
+}
+
+test "a copy is reported as one more file, and nothing else" {
+  work().save("a", three)
+  var watcher = Watcher.new(1)
+  expect not watcher.stops()
+
+  work().save("b", three)
+  expect not watcher.stops()
+  expect printed().last() == "files=2 rejected=0 relations=3 core=3 primes=3 excess=0"
 }
 
 test "a log that's kept in the folder doesn't feed itself" {
