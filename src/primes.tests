@@ -40,6 +40,24 @@ test "strong pseudoprimes are refused" {
   )
 }
 
+// Each product passes the Miller-Rabin test for all of its bases but the one that's named.
+test "every base is needed" {
+  (low, high) = each(
+    (163, 487),                // 2, of the three
+    (479, 1913),               // 7
+    (653, 9781),               // 61
+    (980_071, 1_960_141),      // 2, of the seven
+    (840_181, 1_680_361),      // 325
+    (14_891_917, 29_783_833),  // 9375
+    (1_473_421, 2_946_841),    // 28,178
+    (1_437_421, 4_312_261),    // 450,775
+    (1_145_057, 3_435_169),    // 9,780,504
+    (7_332_421, 14_664_841),   // 1,795,265,022
+  )
+
+  expect is_prime(low) and is_prime(high) and not is_prime(low * high)
+}
+
 test "the largest primes are accepted" {
   expect is_prime((1 << 61) - 1) and is_prime(9_223_372_036_854_775_783)
   expect not is_prime(Int.max_value())

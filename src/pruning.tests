@@ -1,6 +1,8 @@
 import random
 
 fn matrix_of(rows: [List<u32>]) -> Matrix {
+  proved require every columns in rows { has_no_repeats(columns) }
+
   var matrix = Matrix.new()
   for columns in rows {
     row = matrix.define(columns)

@@ -52,8 +52,13 @@ test "each flaw is named" {
 }
 
 test "a line can be as long as the limit, and no longer" {
-  expect read_line("6: 2 3".pad_end(max_line_bytes)) is :accepted(_)
-  expect read_line("6: 2 3".pad_end(max_line_bytes + 1)) == :rejected(:too_long)
+  expect read_line("6: 2 3".pad_end(4096)) is :accepted(_)
+  expect read_line("6: 2 3".pad_end(4097)) == :rejected(:too_long)
+}
+
+test "the highest power that fits in a line is accepted" {
+  line = "{big.Integer.from_int(2).pow(13_576)}: 2^13576"
+  expect line.size == 4096 and accepted(line) == Relation { text: line, odd_primes: [] }
 }
 
 test "a number's factors are accepted, and nothing cut short of them is" (number: u16) {
