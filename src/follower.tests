@@ -95,7 +95,7 @@ test "files on two disks are two files, even with one inode number" {
   }
 }
 
-test "within one tick of the disk's clock, growth shows at once, and a rewrite at the next audit" {
+test "within one tick of the disk's clock, a new size shows at once, and a rewrite at the next audit" {
   with FileInfo = Quirk.stopped_clock {
     append("a", "6: 2 3\n")
     var follower = Follower.new()
@@ -107,6 +107,9 @@ test "within one tick of the disk's clock, growth shows at once, and a rewrite a
     overwrite("a", "6: 2 3\n10: 2 7\n")
     expect follower.relations_after(:no_files) == 2
     expect follower.relations_after(:changed_files) == 1
+
+    overwrite("a", "")
+    expect follower.relations_after(:no_files) == 0
   }
 }
 
