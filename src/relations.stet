@@ -1,4 +1,6 @@
 // Reads and verifies a line such as `-360: 2^3 3 3 5  # a worker's note`.
+part proofs/relations
+
 import big
 import ./primes
 import ./pruning { has_no_repeats }
@@ -38,6 +40,15 @@ spec fn product_of(factors: [Factor]) -> Int {
   product_of(factors[..factors.size - 1]) * last.prime.power(last.power)
 }
 
+// How often `prime` is written, as 3 is three times in `3 2 3^2`.
+spec fn power_of(factors: [Factor], prime: Int) -> Int {
+  factors.sum(factor => if factor.prime == prime { factor.power } else { 0 })
+}
+
+spec fn are_primes(factors: [Factor]) -> Bool {
+  every factor in factors { primes.is_prime(factor.prime) }
+}
+
 pub fn read_line(line: [u8]) -> Line {
   if line.size > max_line_bytes { return :rejected(:too_long) }
   (record, _note) = line.cut('#')
@@ -50,9 +61,22 @@ fn read_relation(record: [u8]) -> Relation {
   text = record.utf8() else fail Flaw.malformed
   (head, some(tail)) = text.cut(':') else fail Flaw.malformed
   value = big.Integer.parse_decimal(head.trim()) else fail Flaw.malformed
-  factors = merged(tail.words().map(word => read_factor(word)))
-  verify(value, factors)
+  Relation.new(value, tail.words().map(word => read_factor(word)))
+}
 
+// `written` has the line's factors as they came, in any order and with repeats.
+fn Relation.new(value: big.Integer, take written: List<Factor>) -> Relation {
+  claim succeeds == (are_primes(old written) and product_of(old written) == value.value().abs())
+  claim if succeeds {
+    every prime: Int {
+      result.odd_primes.has(prime)
+        == if prime == sign { value.value() < 0 } else { power_of(old written, prime) % 2 == 1 }
+    }
+  }
+
+  factors = merged(written)
+  proof same_powers_have_same_primes(factors, old written)
+  verify(value, factors)
   Relation { text: spelling(value, factors), odd_primes: odd_primes(value, factors) }
 }
 
@@ -71,14 +95,19 @@ fn read_factor(word: Str) -> Factor {
 
 // Returns the factors in order, with each prime once.
 fn merged(take factors: List<Factor>) -> List<Factor> {
-  claim are_ascending(result)
+  claim are_ascending(result) and product_of(result) == product_of(old factors)
+  claim every prime: Int { power_of(result, prime) == power_of(old factors, prime) }
 
   factors.sort_by(factor => factor.prime)
+  proof order_does_not_matter(factors, old factors)
   var distinct = List<Factor>()
   for at, factor in factors {
     invariant every done in distinct { at > 0 and done.prime <= factors[at - 1].prime }
+    invariant product_of(distinct) == product_of(factors[..at])
+    invariant every prime: Int { power_of(distinct, prime) == power_of(factors[..at], prime) }
 
     if edit distinct.last() is some(last) and last.prime == factor.prime {
+      proof power_of_sum(last.prime, last.power, factor.power)
       last.power += factor.power
     } else {
       distinct.push(factor)
@@ -89,27 +118,31 @@ fn merged(take factors: List<Factor>) -> List<Factor> {
 }
 
 fn verify(value: big.Integer, factors: [Factor]) {
-  claim if succeeds { value.value().abs() == product_of(factors) }
-  claim if succeeds {
-    every factor in factors { primes.is_prime(factor.prime) }
-  }
+  claim succeeds == (are_primes(factors) and product_of(factors) == value.value().abs())
 
   if not factors.all(factor => primes.is_prime(factor.prime)) { fail Flaw.not_prime }
 
   var product = big.Integer.from_int(if value.negative { -1 } else { 1 })
   for at, factor in factors {
     invariant product.value().abs() == product_of(factors[..at])
+    invariant product.value() != 0 and product.negative == value.negative
 
     for done in 0..factor.power {
       invariant product.value().abs() == product_of(factors[..at]) * factor.prime.power(done)
+      invariant product.value() != 0 and product.negative == value.negative
 
       product = product.mul_int(factor.prime)
 
       // Giving up early keeps a huge power cheap.
-      if product.magnitude.limbs.size > value.magnitude.limbs.size { fail Flaw.wrong_product }
+      if product.magnitude.limbs.size > value.magnitude.limbs.size {
+        proof more_limbs_are_larger(product.magnitude, value.magnitude)
+        proof product_only_grows(factors, at, done + 1)
+        fail Flaw.wrong_product
+      }
     }
   }
 
+  proof product.equals_by_value(value)
   if product != value { fail Flaw.wrong_product }
 }
 
@@ -126,12 +159,23 @@ fn spelling(value: big.Integer, factors: [Factor]) -> Text {
 fn odd_primes(value: big.Integer, factors: [Factor]) -> List<Int> {
   proved require are_ascending(factors)
   claim has_no_repeats(result)
+  claim every prime: Int {
+    result.has(prime)
+      == if prime == sign { value.value() < 0 } else { power_of(factors, prime) % 2 == 1 }
+  }
 
+  proof each_prime_is_written_once(factors)
+  proof written_primes_have_a_power(factors)
   var odd = List<Int>()
-  for factor in factors {
+  for at, factor in factors {
+    invariant every prime: Int {
+      odd.has(prime) == any done in factors[..at] { done.prime == prime and done.power % 2 == 1 }
+    }
+
     if factor.power % 2 == 1 { odd.push(factor.prime) }
   }
 
+  proof top_limb_counts(value.magnitude.limbs)
   if value.negative { odd.push(sign) }
   odd
 }
