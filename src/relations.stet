@@ -24,6 +24,7 @@ pub type Relation {
   pub readonly odd_primes: List<Int>,
 }
   claim has_no_repeats(@odd_primes)
+  claim every prime: Int { @odd_primes.has(prime) == has_odd_power(@text, prime) }
 
 pub type Line = blank | accepted(Relation) | rejected(Flaw)
 
@@ -49,6 +50,40 @@ spec fn are_primes(factors: [Factor]) -> Bool {
   every factor in factors { primes.is_prime(factor.prime) }
 }
 
+spec fn spelled(value: big.Integer, factors: [Factor]) -> [u8] {
+  last = factors.last() else return signed_decimal(value.value()) + [':']
+  spelled(value, factors[..factors.size - 1]) + [' '] + word_for(last)
+}
+
+spec fn word_for(factor: Factor) -> [u8] {
+  if factor.power == 1 {
+    decimal(factor.prime)
+  } else {
+    decimal(factor.prime) + ['^'] + decimal(factor.power)
+  }
+}
+
+// These three read a relation's text, such as `-360: 2^3 3^2 5`, as a person would.
+spec fn value_in(text: [u8]) -> Int? { parsed_int(text.cut(':').0) }
+
+spec fn power_in(text: [u8], prime: Int) -> Int {
+  text.parts(' ')[1..].sum(word => {
+    (base, exponent) = word.cut('^')
+    power = if exponent is some(digits) { value_of_digits(digits, 10) } else { 1 }
+    if value_of_digits(base, 10) == prime { power } else { 0 }
+  })
+}
+
+pub spec fn has_odd_power(text: [u8], prime: Int) -> Bool {
+  opaque
+
+  if prime == sign {
+    value_in(text) is some(value) and value < 0
+  } else {
+    power_in(text, prime) % 2 == 1
+  }
+}
+
 pub fn read_line(line: [u8]) -> Line {
   if line.size > max_line_bytes { return :rejected(:too_long) }
   (record, _note) = line.cut('#')
@@ -67,6 +102,11 @@ fn read_relation(record: [u8]) -> Relation {
 // `written` has the line's factors as they came, in any order and with repeats.
 fn Relation.new(value: big.Integer, take written: List<Factor>) -> Relation {
   claim succeeds == (are_primes(old written) and product_of(old written) == value.value().abs())
+  claim if succeeds { value_in(result.text) == value.value() }
+  claim if succeeds {
+    every prime: Int { power_in(result.text, prime) == power_of(old written, prime) }
+  }
+
   claim if succeeds {
     every prime: Int {
       result.odd_primes.has(prime)
@@ -77,7 +117,18 @@ fn Relation.new(value: big.Integer, take written: List<Factor>) -> Relation {
   factors = merged(written)
   proof same_powers_have_same_primes(factors, old written)
   verify(value, factors)
+  proof spelling_reads_back(value, factors)
   Relation { text: spelling(value, factors), odd_primes: odd_primes(value, factors) }
+}
+
+// So a relation that's repeated with its factors in another order, or grouped otherwise, is a copy.
+pub proof fn grouping_is_ignored(value: big.Integer, a: List<Factor>, b: List<Factor>) {
+  require every prime: Int { power_of(a, prime) == power_of(b, prime) }
+  claim if Relation.new(value, a) returns one and Relation.new(value, b) returns other {
+    one.text == other.text
+  }
+
+  if merged(a) returns x and merged(b) returns y { same_powers_are_one_list(x, y) }
 }
 
 fn read_factor(word: Str) -> Factor {
@@ -147,8 +198,12 @@ fn verify(value: big.Integer, factors: [Factor]) {
 }
 
 fn spelling(value: big.Integer, factors: [Factor]) -> Text {
+  claim result == spelled(value, factors)
+
   var text = "{value.decimal()}:"
-  for factor in factors {
+  for at, factor in factors {
+    invariant text == spelled(value, factors[..at])
+
     text.add(" {factor.prime}")
     if factor.power > 1 { text.add("^{factor.power}") }
   }
