@@ -1,6 +1,6 @@
 // The accepted relations, each once, with the files that they were found in.
 import ./pruning { Matrix }
-import ./relations { Relation }
+import ./relations { Relation, has_odd_power }
 
 // A file is known by its inode, so a rename or a second hard link changes nothing.
 pub data FileId { device: Int, inode: Int }
@@ -32,6 +32,21 @@ pub type Pool {
 
   // A relation takes part in pruning exactly while some file has it.
   claim every row in 0..@holders.size { @matrix.is_present(row) == (holders_of(@rows_in, row) > 0) }
+
+  // A row's columns are just the primes that its relation has to an odd power, with the sign.
+  claim are_columns_right(@matrix, @texts.keys(), @primes.keys())
+
+spec fn are_columns_right(matrix: Matrix, texts: [Text], primes: [Int]) -> Bool {
+  every row in 0..texts.size {
+    (every column: Int {
+      matrix.has(row, column)
+        == (0 <= column < primes.size and has_odd_power(texts[row], primes[column]))
+    })
+      and every prime: Int {
+        if has_odd_power(texts[row], prime) { primes.has(prime) }
+      }
+  }
+}
 
 spec fn holders_of(rows_in: Map<FileId, Set<Size>>, row: Size) -> Int {
   rows_in.values().count(rows => rows.has(row))
@@ -84,6 +99,7 @@ pub fn Pool.withdraw(edit self, file: FileId) {
 
     invariant every r in 0..@holders.size { @matrix.is_present(r) == (@holders[r] > 0) }
     invariant @held_rows == @holders.count(count => count > 0)
+    invariant are_columns_right(@matrix, @texts.keys(), @primes.keys())
 
     @holders[row] -= 1
     if @holders[row] == 0 {

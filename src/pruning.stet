@@ -69,6 +69,10 @@ spec fn from_scratch(rows: [Row], left: [Bool]) -> [Bool] {
   from_scratch(rows, left.with_item_at(r, false))
 }
 
+pub spec fn Matrix.has(self, row: Int, column: Int) -> Bool {
+  0 <= row < @rows.size and @rows[row].has(column)
+}
+
 // Says of each row whether pruning the present ones from scratch would leave it.
 pub spec fn Matrix.useful_rows(self) -> [Bool] {
   from_scratch(@rows, @rows.map(row => row.standing is not :absent))
