@@ -1,4 +1,6 @@
 // The accepted relations, each once, with the files that they were found in.
+part proofs/pool
+
 import ./pruning { Matrix }
 import ./relations { Relation, has_odd_power }
 
@@ -54,6 +56,45 @@ spec fn holders_of(rows_in: Map<FileId, Set<Size>>, row: Size) -> Int {
 
 spec fn Pool.has(self, file: FileId, text: Text) -> Bool {
   @texts.position(text) is some(row) and @rows_in.get(file) is some(rows) and rows.has(row)
+}
+
+// The spec's rule in its own terms, where the matrix has it in rows and columns. A relation is
+// useless if it has a prime to an odd power, and no other relation that's left does.
+spec fn is_useless(texts: [Text], left: [Bool], r: Int) -> Bool {
+  require left.size == texts.size, 0 <= r < texts.size
+
+  left[r] and any prime: Int {
+    has_odd_power(texts[r], prime) and every other in 0..texts.size {
+      not (other != r and left[other] and has_odd_power(texts[other], prime))
+    }
+  }
+}
+
+spec fn from_scratch(texts: [Text], left: [Bool]) -> [Bool] {
+  require left.size == texts.size
+  claim result.size == texts.size
+  decreases left.count(is_left => is_left)
+
+  r = range_list(0, texts.size).find_where(each => is_useless(texts, left, each)) else return left
+  from_scratch(texts, left.with_item_at(r, false))
+}
+
+// Says of each relation whether some file has it.
+spec fn Pool.held(self) -> [Bool] {
+  range_list(0, @texts.size).map(row => holders_of(@rows_in, row) > 0)
+}
+
+// Says of each relation whether pruning all that the files have, from scratch, would leave it.
+spec fn Pool.useful(self) -> [Bool] { from_scratch(@texts.keys(), @held()) }
+
+spec fn Pool.is_core_prime(self, prime: Int) -> Bool {
+  any row, text in @texts.keys() { @useful().get(row) == true and has_odd_power(text, prime) }
+}
+
+pub spec fn Pool.has_counts(self, counts: Counts) -> Bool {
+  counts.relations == @held().count(is_held => is_held)
+    and counts.core_relations == @useful().count(is_useful => is_useful)
+    and counts.core_primes == @primes.keys().count(prime => @is_core_prime(prime))
 }
 
 pub fn Pool.new() -> Pool { Pool { matrix: Matrix.new() } }
@@ -114,8 +155,12 @@ pub fn Pool.counts(edit self) -> Counts {
   claim result.relations == range_list(0, @texts.size).count(row => holders_of(@rows_in, row) > 0)
   claim result.core_relations == @matrix.useful_rows().count(is_useful => is_useful)
   claim result.core_primes == @matrix.used_columns
+  claim @has_counts(result)
+  claim identical(self, Pool { ..old self, matrix: @matrix })
 
   @matrix.settle()
+  proof useful_rows_are_useful(self)
+  proof primes_are_counted(self)
   Counts {
     relations: @held_rows,
     core_relations: @matrix.kept_rows,

@@ -73,9 +73,38 @@ pub spec fn Matrix.has(self, row: Int, column: Int) -> Bool {
   0 <= row < @rows.size and @rows[row].has(column)
 }
 
+pub spec fn Matrix.is_useless(self, left: [Bool], row: Int) -> Bool {
+  require left.size == @size(), 0 <= row < @size()
+  claim result
+    == (left[row] and any column: Int {
+      @has(row, column)
+        and every other in 0..@size() { not (other != row and left[other] and @has(other, column)) }
+    })
+
+  is_useless(@rows, left, row)
+}
+
+pub spec fn Matrix.pruned(self, left: [Bool]) -> [Bool] {
+  require left.size == @size()
+
+  from_scratch(@rows, left)
+}
+
 // Says of each row whether pruning the present ones from scratch would leave it.
 pub spec fn Matrix.useful_rows(self) -> [Bool] {
   from_scratch(@rows, @rows.map(row => row.standing is not :absent))
+}
+
+pub spec fn Matrix.is_core_column(self, column: Int) -> Bool {
+  any row, is_useful in @useful_rows() { is_useful and @has(row, column) }
+}
+
+pub spec fn Matrix.fits_in(self, width: Int) -> Bool {
+  every row in 0..@size() {
+    every column: Int {
+      if @has(row, column) { column < width }
+    }
+  }
 }
 
 pub fn Matrix.new() -> Matrix { Matrix {} }
@@ -154,6 +183,15 @@ pub fn Matrix.settle(edit self) {
   claim @used_columns == range_list(0, @columns.size).count(c => {
     any row in @rows { is_kept_in(row, c) }
   })
+
+  // It's the same count for a caller that has its own idea of how many columns there are.
+  claim every width: Size {
+    if @fits_in(width) {
+      @used_columns == range_list(0, width).count(c => @is_core_column(c))
+    }
+  } by {
+    if @fits_in(width) { any_width_will_do(self, width) }
+  }
 
   // No row that could be part of a solution is lost, and none that's kept is useless.
   claim every chosen: List<Bool> {

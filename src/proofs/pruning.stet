@@ -227,3 +227,36 @@ proof fn used_columns_are_counted(matrix: Matrix) {
     (matrix.columns[c].weight > 0) == any row in matrix.rows { is_kept_in(row, c) }
   }
 }
+
+proof fn unused_columns_add_nothing(rows: [Row], low: Int, high: Int) {
+  require 0 <= low <= high,
+    every row in rows {
+      every c in row.columns { c < low }
+    }
+
+  claim range_list(0, high).count(c => any row in rows { is_kept_in(row, c) })
+    == range_list(0, low).count(c => any row in rows { is_kept_in(row, c) })
+  decreases high - low
+
+  if low < high { unused_columns_add_nothing(rows, low, high - 1) }
+}
+
+proof fn any_width_will_do(matrix: Matrix, width: Int) {
+  require width >= 0, matrix.fits_in(width)
+  require matrix.rows.map(row => row.standing is :kept) == matrix.useful_rows()
+  claim matrix.used_columns == range_list(0, width).count(c => matrix.is_core_column(c))
+
+  prove every r in 0..matrix.rows.size {
+    every c in matrix.rows[r].columns { matrix.has(r, c) and c < width }
+  }
+
+  used_columns_are_counted(matrix)
+  unused_columns_add_nothing(
+    matrix.rows,
+    min(width, matrix.columns.size),
+    max(width, matrix.columns.size),
+  )
+  prove every c in 0..width {
+    (any row in matrix.rows { is_kept_in(row, c) }) == matrix.is_core_column(c)
+  }
+}

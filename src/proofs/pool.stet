@@ -1,0 +1,57 @@
+// Why pruning the matrix's rows is the same as pruning the relations.
+part of pool
+
+proof fn the_same_are_useless(pool: Pool, left: [Bool], r: Int) {
+  require left.size == pool.texts.size, 0 <= r < left.size
+  claim pool.matrix.is_useless(left, r) == is_useless(pool.texts.keys(), left, r)
+
+  texts = pool.texts.keys()
+  primes = pool.primes.keys()
+  prove pool.matrix.is_useless(left, r)
+    == (left[r] and any c in 0..primes.size {
+      pool.matrix.has(r, c) and every other in 0..texts.size {
+        not (other != r and left[other] and pool.matrix.has(other, c))
+      }
+    })
+
+  prove is_useless(texts, left, r)
+    == (left[r] and any c in 0..primes.size {
+      has_odd_power(texts[r], primes[c]) and every other in 0..texts.size {
+        not (other != r and left[other] and has_odd_power(texts[other], primes[c]))
+      }
+    })
+}
+
+proof fn the_same_are_pruned(pool: Pool, left: [Bool]) {
+  require left.size == pool.texts.size
+  claim pool.matrix.pruned(left) == from_scratch(pool.texts.keys(), left)
+  decreases left.count(is_left => is_left)
+
+  texts = pool.texts.keys()
+  prove every r in 0..left.size {
+    pool.matrix.is_useless(left, r) == is_useless(texts, left, r)
+  } by {
+    the_same_are_useless(pool, left, r)
+  }
+
+  if range_list(0, texts.size).find_where(each => is_useless(texts, left, each)) is some(r) {
+    the_same_are_pruned(pool, left.with_item_at(r, false))
+  }
+}
+
+proof fn useful_rows_are_useful(pool: Pool) {
+  claim pool.matrix.useful_rows() == pool.useful()
+
+  the_same_are_pruned(pool, pool.held())
+}
+
+proof fn primes_are_counted(pool: Pool) {
+  claim pool.matrix.fits_in(pool.primes.size)
+  claim range_list(0, pool.primes.size).count(c => pool.matrix.is_core_column(c))
+    == pool.primes.keys().count(prime => pool.is_core_prime(prime))
+
+  useful_rows_are_useful(pool)
+  prove every c in 0..pool.primes.size {
+    pool.matrix.is_core_column(c) == pool.is_core_prime(pool.primes.keys()[c])
+  }
+}
