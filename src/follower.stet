@@ -37,10 +37,15 @@ pub type Follower {
   pub readonly problems: Set<Text> = Set(),  // what couldn't be read at the last look
 }
 
+pub spec fn Follower.has_counts(self, counts: Counts) -> Bool { @pool.has_counts(counts) }
+pub spec fn Follower.useful_texts(self) -> [Text] { @pool.useful_texts() }
+
 pub fn Follower.new() -> Follower { Follower { pool: Pool.new() } }
 
 // Reads what's new, and withdraws each file that has gone or can't be read.
 pub fn Follower.catch_up(edit self, folder: io.Folder, audit: Audit) -> Status {
+  claim if succeeds { @has_counts(result.counts) }
+
   var problems = Set<Text>(), found = Set<FileId>()
 
   // `walk` would give up on a whole folder if it couldn't look up one entry.

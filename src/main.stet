@@ -50,6 +50,22 @@ claim never uses files except [
 ]
 
 fn count(path: Path, goal: Goal) -> u8 {
+  // A script that asks is told that there's enough just when there is, and all could be read.
+  claim if succeeds {
+    Follower.catch_up.calls.size == 1
+      and any Follower.catch_up(follower, _, _) returned seen {
+        follower.has_counts(seen.counts)
+          and result
+            == if not follower.problems.is_empty() {
+              2
+            } else if seen.counts.core_relations - seen.counts.core_primes >= goal.excess {
+              0
+            } else {
+              1
+            }
+      }
+  }
+
   var follower = Follower.new()
   status = follower.catch_up(io.Folder.open_to_read(path), :no_files)
   Console.print(status.summary())
@@ -58,10 +74,23 @@ fn count(path: Path, goal: Goal) -> u8 {
 }
 
 fn print_core(path: Path) -> u8 {
+  claim if succeeds {
+    Follower.catch_up.calls.size == 1
+      and any Follower.catch_up(follower, _, _) returned _ {
+        io.printed() == follower.useful_texts().flat_map(text => "{text}\n".bytes)
+      }
+  }
+
   var follower = Follower.new()
   _ = follower.catch_up(io.Folder.open_to_read(path), :no_files)
-  follower.each_in_core(text => Console.print(text))
+  print_useful(edit follower)
   if follower.problems.is_empty() { 0 } else { trouble }
+}
+
+fn print_useful(edit follower: Follower) {
+  claim io.printed() == (old follower).useful_texts().flat_map(text => "{text}\n".bytes)
+
+  follower.each_in_core(text => Console.print(text))
 }
 
 fn run(command: Command) -> u8 {

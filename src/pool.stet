@@ -87,6 +87,12 @@ spec fn Pool.held(self) -> [Bool] {
 // Says of each relation whether pruning all that the files have, from scratch, would leave it.
 spec fn Pool.useful(self) -> [Bool] { from_scratch(@texts.keys(), @held()) }
 
+pub spec fn Pool.useful_texts(self) -> [Text] {
+  range_list(0, @texts.size)
+    .filter(row => @useful().get(row) == true)
+    .map(row => @texts.keys()[row])
+}
+
 spec fn Pool.is_core_prime(self, prime: Int) -> Bool {
   any row, text in @texts.keys() { @useful().get(row) == true and has_odd_power(text, prime) }
 }
@@ -170,10 +176,26 @@ pub fn Pool.counts(edit self) -> Counts {
 
 // Passes on the text of each relation in the core, in the order that they were first seen.
 pub fn Pool.each_in_core<E>(edit self, handle: fn(Str) fails E) {
+  spec before = self
   @matrix.settle()
+  proof useful_rows_are_useful(self)
+  core = @kept_texts()
+  prove core == before.useful_texts()
+  for text in core { handle(text) }
+}
+
+fn Pool.kept_texts(self) -> List<Str> {
+  claim result
+    == range_list(0, @texts.size).filter(row => @matrix.is_kept(row)).map(row => @texts.keys()[row])
+
+  var texts = List<Str>()
   for row in 0..@texts.size {
-    if @matrix.is_kept(row) { handle(@texts.key_at(row)) }
+    invariant texts == range_list(0, row).filter(r => @matrix.is_kept(r)).map(r => @texts.keys()[r])
+
+    if @matrix.is_kept(row) { texts.push(@texts.key_at(row)) }
   }
+
+  texts
 }
 
 fn Pool.define(edit self, take relation: Relation) -> Size {
