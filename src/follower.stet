@@ -36,6 +36,12 @@ pub type Follower {
   files: Map<FileId, Followed> = Map(),
   pub readonly problems: Set<Text> = Set(),  // what couldn't be read at the last look
 }
+  // No relation is left behind by a file that's no longer followed.
+  claim every id: FileId {
+    every text: Text {
+      if @pool.has(id, text) { @files.has(id) }
+    }
+  }
 
 pub spec fn Follower.has_counts(self, counts: Counts) -> Bool { @pool.has_counts(counts) }
 pub spec fn Follower.useful_texts(self) -> [Text] { @pool.useful_texts() }
@@ -46,11 +52,19 @@ pub fn Follower.new() -> Follower { Follower { pool: Pool.new() } }
 pub fn Follower.catch_up(edit self, folder: io.Folder, audit: Audit) -> Status {
   claim if succeeds { @has_counts(result.counts) }
 
+  // The files that count are just those that this look could read.
+  claim if succeeds {
+    every id: FileId { @files.has(id) == Follower.follow returned id }
+  }
+
   var problems = Set<Text>(), found = Set<FileId>()
 
   // `walk` would give up on a whole folder if it couldn't look up one entry.
   var names = folder.list_names(), next = 0
   while next < names.size {
+    invariant every id: FileId { found.has(id) == Follower.follow returned id }
+    invariant every id in found { @files.has(id) }
+
     name = names[next]
     next += 1
     if is_ignored(name) { continue }
@@ -66,13 +80,7 @@ pub fn Follower.catch_up(edit self, folder: io.Folder, audit: Audit) -> Status {
     }
   }
 
-  for id in @files.keys() {
-    if not found.has(id) {
-      @pool.withdraw(id)
-      @files.swap_remove(id)
-    }
-  }
-
+  @withdraw_all_but(found)
   for problem in problems.difference(@problems) {
     Log.line("enough: not counting {system.unquoted_line(problem)}")
   }
@@ -83,7 +91,37 @@ pub fn Follower.catch_up(edit self, folder: io.Folder, audit: Audit) -> Status {
 
 pub fn Follower.each_in_core<E>(edit self, handle: fn(Str) fails E) { @pool.each_in_core(handle) }
 
+fn Follower.withdraw_all_but(edit self, found: Set<FileId>) {
+  claim every id: FileId { @files.has(id) == ((old @files).has(id) and found.has(id)) }
+  claim every id: FileId {
+    every text: Text {
+      @pool.has(id, text) == ((old @pool).has(id, text) and found.has(id))
+    }
+  }
+
+  ids = @files.keys()
+  for at, id in ids {
+    invariant every other: FileId {
+      @files.has(other)
+        == ((old @files).has(other) and (found.has(other) or not ids[..at].has(other)))
+    }
+
+    invariant every other: FileId {
+      every text: Text {
+        @pool.has(other, text) == ((old @pool).has(other, text) and @files.has(other))
+      }
+    }
+
+    if not found.has(id) {
+      @pool.withdraw(id)
+      @files.swap_remove(id)
+    }
+  }
+}
+
 fn Follower.status(edit self) -> Status {
+  claim @has_counts(result.counts) and identical(@files, old @files)
+
   var rejected_lines = 0
   for _, followed in @files { rejected_lines += followed.rejected_lines }
   Status { counts: @pool.counts(), files: @files.size, rejected_lines }
@@ -97,6 +135,17 @@ fn is_ignored(name: Str) -> Bool {
 // No file is held open between looks, so there can be more of them than descriptors. A new file
 // that gets an old one's inode then looks like a rewrite, and is handled as one.
 fn Follower.follow(edit self, folder: io.Folder, name: Str, audit: Audit) -> FileId {
+  claim if succeeds { @files.has(result) }
+  claim every id, _ in old @files { @files.has(id) }
+
+  // Only this file's relations can change, and it only loses some if it was rewritten.
+  claim before Pool.add(_, id, _) { is_being_read(id) }
+  claim before Pool.withdraw(_, id) {
+    is_being_read(id) and last Followed.was_rewritten returned true
+  }
+
+  claim if succeeds { is_being_read(result) }
+
   file = folder.open(name)
   metadata = file_details.metadata_of(file)
   id = FileId { device: metadata.device, inode: metadata.inode }
@@ -113,16 +162,31 @@ fn Follower.follow(edit self, folder: io.Folder, name: Str, audit: Audit) -> Fil
   followed.needs_audit = followed.version != version or followed.needs_audit and audit is :no_files
   followed.version = version
 
-  followed.tail.read_to(file, version.size, (number, take line) => match take line {
+  followed.read_new_lines(file, version.size, id, edit @pool)
+  id
+}
+
+spec fn is_being_read(id: FileId) -> Bool {
+  last file_details.metadata_of returned metadata
+    and id.device == metadata.device
+    and id.inode == metadata.inode
+}
+
+fn Followed.read_new_lines(edit self, file: io.File, size: Int, id: FileId, edit pool: Pool) {
+  claim every other: FileId {
+    every text: Text {
+      other == id or pool.has(other, text) == (old pool).has(other, text)
+    }
+  }
+
+  @tail.read_to(file, size, (number, take line) => match take line {
     :blank => {}
-    :accepted(relation) => @pool.add(id, relation)
+    :accepted(relation) => pool.add(id, relation)
     :rejected(flaw) => {
-      followed.rejected_lines += 1
-      log_rejection(file.name, number, flaw, followed.rejected_lines)
+      @rejected_lines += 1
+      log_rejection(file.name, number, flaw, @rejected_lines)
     }
   })
-
-  id
 }
 
 fn Followed.was_rewritten(self, file: io.File, version: Version, audit: Audit) -> Bool {

@@ -54,7 +54,7 @@ spec fn holders_of(rows_in: Map<FileId, Set<Size>>, row: Size) -> Int {
   rows_in.values().count(rows => rows.has(row))
 }
 
-spec fn Pool.has(self, file: FileId, text: Text) -> Bool {
+pub spec fn Pool.has(self, file: FileId, text: Text) -> Bool {
   @texts.position(text) is some(row) and @rows_in.get(file) is some(rows) and rows.has(row)
 }
 
