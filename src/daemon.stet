@@ -42,6 +42,8 @@ pub fn run(path: Path, needed_excess: Int, poll: Duration) {
 }
 
 fn try_update(edit watcher: Watcher, path: Path, folder: io.Folder, audit: Audit) -> io.Error? {
+  claim if succeeds { (result is none) == Watcher.update returned _ }
+
   {
     // The workers would never see a stop file in a folder that has lost its name.
     if not (io.stat(path) is some(named)

@@ -50,7 +50,7 @@ pub fn Follower.new() -> Follower { Follower { pool: Pool.new() } }
 
 // Reads what's new, and withdraws each file that has gone or can't be read.
 pub fn Follower.catch_up(edit self, folder: io.Folder, audit: Audit) -> Status {
-  claim if succeeds { @has_counts(result.counts) }
+  claim if succeeds { @has_counts(result.counts) } else { io.Folder.list_names failed _ }
 
   // The files that count are just those that this look could read.
   claim if succeeds {

@@ -40,6 +40,20 @@ claim never uses io.Folder.remove except [stop_file.take_back]
 claim never uses stop_file.write except [Watcher.update]
 claim never uses stop_file.take_back except [Watcher.update]
 
+// Nothing is removed unless it has just been read, and had the watcher's mark.
+claim before io.Folder.remove(_, _, _) {
+  last io.Folder.read(path: name) returned contents
+    and name == "STOP"
+    and contents.starts_with("# enough relations to stop: ")
+}
+
+// The goal is the one on the command line.
+claim before Watcher.update(watcher, _, _) {
+  any cli.read<Command> returned command {
+    command is :watch(_, options) and watcher.needed_excess == options.excess
+  }
+}
+
 claim never uses files except [
   files.read,
   io.Folder.open_to_edit,

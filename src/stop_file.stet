@@ -18,6 +18,15 @@ pub table next_step(found: Found, is_enough: Bool) -> Step {
 }
 
 pub fn inspect(folder: io.Folder) -> Found {
+  claim before io.Folder.read(_, path, _) { path == "STOP" }
+  claim if fails { io.Folder.read failed _ }
+  claim (succeeds and result is :missing) == io.Folder.read failed io.Error { reason: :missing, .. }
+  claim if succeeds {
+    (result is :ours)
+      == (last io.Folder.read returned contents
+        and contents.starts_with("# enough relations to stop: "))
+  }
+
   contents = folder.read(name, max_bytes) catch failure {
     return match failure.reason {
       :missing => :missing
@@ -30,6 +39,19 @@ pub fn inspect(folder: io.Folder) -> Found {
 }
 
 // The file appears whole, and never in place of another.
-pub fn write(folder: io.Folder, summary: Str) { folder.save_new(name, "{mark}{summary}\n") }
+pub fn write(folder: io.Folder, summary: Str) {
+  claim if succeeds { io.Folder.save_new returned _ }
 
-pub fn take_back(folder: io.Folder) { folder.remove(name) }
+  // It will be recognized later.
+  claim before io.Folder.save_new(_, _, contents, _, _) {
+    contents.starts_with("# enough relations to stop: ")
+  }
+
+  folder.save_new(name, "{mark}{summary}\n")
+}
+
+pub fn take_back(folder: io.Folder) {
+  claim if succeeds { io.Folder.remove returned _ }
+
+  folder.remove(name)
+}

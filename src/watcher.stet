@@ -3,24 +3,60 @@ import io
 import ./follower { Audit, Follower, Status }
 import ./stop_file
 
-pub type Watcher { needed_excess: Int, follower: Follower, printed: Status? = none }
+pub type Watcher { pub readonly needed_excess: Int, follower: Follower, printed: Status? = none }
 
 pub fn Watcher.new(needed_excess: Int) -> Watcher {
   Watcher { needed_excess, follower: Follower.new() }
 }
 
+spec fn excess_in(seen: Status) -> Int { seen.counts.core_relations - seen.counts.core_primes }
+
+// Says that every file has been audited, and that a quick look came after that.
+spec fn was_confirmed() -> Bool {
+  Follower.catch_up(audit: :all_files) returned _
+    and last Follower.catch_up(audit: kind) returned _
+    and kind is :no_files
+}
+
 pub fn Watcher.update(edit self, folder: io.Folder, audit: Audit) {
+  claim @needed_excess == old @needed_excess
+
   claim before stop_file.write(_, _) {
-    last Follower.catch_up returned seen
-      and seen.counts.core_relations - seen.counts.core_primes >= old @needed_excess
+    last Follower.catch_up returned seen and excess_in(seen) >= old @needed_excess
   }
 
   claim before stop_file.take_back(_) {
-    last Follower.catch_up returned seen
-      and seen.counts.core_relations - seen.counts.core_primes < old @needed_excess
+    last Follower.catch_up returned seen and excess_in(seen) < old @needed_excess
   }
 
-  claim before stop_file.take_back(_) { last stop_file.inspect returned :ours }
+  claim before stop_file.write(_, _) { was_confirmed() and io.Folder.sync_tree returned _ }
+  claim before stop_file.take_back(_) { was_confirmed() and last stop_file.inspect returned :ours }
+
+  // It always looks, and it has to change the stop file unless something that it saw says not to.
+  claim if succeeds {
+    Follower.catch_up returned _ and stop_file.inspect returned _
+  }
+
+  claim if succeeds {
+    stop_file.write returned _
+      or (any Follower.catch_up returned seen { excess_in(seen) < old @needed_excess })
+      or (any stop_file.inspect returned found { found is not :missing })
+  }
+
+  claim if succeeds {
+    stop_file.take_back returned _
+      or (any Follower.catch_up returned seen { excess_in(seen) >= old @needed_excess })
+      or (any stop_file.inspect returned found { found is not :ours })
+  }
+
+  // It never gives up of its own accord.
+  claim if fails {
+    Follower.catch_up failed _
+      or stop_file.inspect failed _
+      or io.Folder.sync_tree failed _
+      or io.Folder.save_new failed _
+      or io.Folder.remove failed _
+  }
 
   glance = @look(folder, audit)
   step = @next_step(folder, glance)
