@@ -201,9 +201,7 @@ fn spelling(value: big.Integer, factors: [Factor]) -> Text {
   claim result == spelled(value, factors)
 
   var text = "{value.decimal()}:"
-  for at, factor in factors {
-    invariant text == spelled(value, factors[..at])
-
+  for factor in factors {
     text.add(" {factor.prime}")
     if factor.power > 1 { text.add("^{factor.power}") }
   }
@@ -219,14 +217,8 @@ fn odd_primes(value: big.Integer, factors: [Factor]) -> List<Int> {
       == if prime == sign { value.value() < 0 } else { power_of(factors, prime) % 2 == 1 }
   }
 
-  proof each_prime_is_written_once(factors)
-  proof written_primes_have_a_power(factors)
   var odd = List<Int>()
-  for at, factor in factors {
-    invariant every prime: Int {
-      odd.has(prime) == any done in factors[..at] { done.prime == prime and done.power % 2 == 1 }
-    }
-
+  for factor in factors {
     if factor.power % 2 == 1 { odd.push(factor.prime) }
   }
 

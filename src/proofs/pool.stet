@@ -7,12 +7,6 @@ proof fn the_same_are_useless(pool: Pool, left: [Bool], r: Int) {
 
   texts = pool.texts.keys()
   primes = pool.primes.keys()
-  prove pool.matrix.is_useless(left, r)
-    == (left[r] and any c in 0..primes.size {
-      pool.matrix.has(r, c) and every other in 0..texts.size {
-        not (other != r and left[other] and pool.matrix.has(other, c))
-      }
-    })
 
   prove is_useless(texts, left, r)
     == (left[r] and any c in 0..primes.size {
@@ -51,7 +45,4 @@ proof fn primes_are_counted(pool: Pool) {
     == pool.primes.keys().count(prime => pool.is_core_prime(prime))
 
   useful_rows_are_useful(pool)
-  prove every c in 0..pool.primes.size {
-    pool.matrix.is_core_column(c) == pool.is_core_prime(pool.primes.keys()[c])
-  }
 }

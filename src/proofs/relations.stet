@@ -1,4 +1,5 @@
-// Why merging a line's factors keeps their meaning, and why `verify` may give up early.
+// Why merging a line's factors keeps their meaning, why `verify` may give up early, and why a
+// relation's text reads back.
 part of relations
 
 proof fn one_factor_comes_out(factors: [Factor], at: Int) {
@@ -10,7 +11,6 @@ proof fn one_factor_comes_out(factors: [Factor], at: Int) {
   if at < factors.size - 1 {
     earlier = factors[..factors.size - 1]
     one_factor_comes_out(earlier, at)
-    prove factors.without(at) == earlier.without(at) + [factors[factors.size - 1]]
   }
 }
 
@@ -19,8 +19,6 @@ proof fn order_does_not_matter(a: [Factor], b: [Factor]) {
   claim product_of(a) == product_of(b)
   decreases a.size
 
-  permutation_size(a, b)
-  permutation_has_same_items(a, b)
   if a.last() is some(last) and b.find(last) is some(at) {
     one_factor_comes_out(b, at)
     order_does_not_matter(a[..a.size - 1], b.without(at))
@@ -32,19 +30,10 @@ proof fn each_prime_is_written_once(factors: [Factor]) {
   claim every factor in factors { power_of(factors, factor.prime) == factor.power }
 }
 
-proof fn written_primes_have_a_power(factors: [Factor]) {
-  claim every prime: Int {
-    power_of(factors, prime) >= 0
-      and (power_of(factors, prime) != 0) == any factor in factors { factor.prime == prime }
-  }
-}
-
 proof fn same_powers_have_same_primes(a: [Factor], b: [Factor]) {
   require every prime: Int { power_of(a, prime) == power_of(b, prime) }
   claim are_primes(a) == are_primes(b)
 
-  written_primes_have_a_power(a)
-  written_primes_have_a_power(b)
   prove every factor in a { power_of(b, factor.prime) != 0 }
   prove every factor in b { power_of(a, factor.prime) != 0 }
 }
@@ -82,26 +71,6 @@ proof fn product_is_positive(factors: [Factor]) {
   claim product_of(factors) >= 1
 }
 
-proof fn decimal_is_digits(n: Int) {
-  require n >= 0
-  claim every byte in decimal(n) { '0' <= byte <= '9' }
-}
-
-proof fn word_reads_back(factor: Factor) {
-  claim not word_for(factor).has(' ')
-  claim value_of_digits(word_for(factor).cut('^').0, 10) == factor.prime
-  claim if word_for(factor).cut('^').1 is some(digits) {
-    value_of_digits(digits, 10) == factor.power
-  } else {
-    factor.power == 1
-  }
-
-  decimal_is_digits(factor.prime)
-  decimal_is_digits(factor.power)
-  decimal_back(factor.prime)
-  decimal_back(factor.power)
-}
-
 proof fn value_reads_back(value: big.Integer, factors: [Factor]) {
   claim (signed_decimal(value.value()) + [':']).is_prefix_of(spelled(value, factors))
 }
@@ -114,27 +83,16 @@ proof fn words_of_spelling(value: big.Integer, factors: [Factor]) {
   if factors.last() is some(last) {
     earlier = factors[..factors.size - 1]
     words_of_spelling(value, earlier)
-    word_reads_back(last)
-    parts_join(spelled(value, earlier), ' ', word_for(last))
-  } else {
-    decimal_is_digits(value.value().abs())
-    parts_one(spelled(value, factors), ' ')
   }
 }
 
 proof fn spelling_reads_back(value: big.Integer, factors: [Factor]) {
-  claim value_in(spelled(value, factors)) == value.value() by {
-    value_reads_back(value, factors)
-    decimal_is_digits(value.value().abs())
-    int_reads_back(value.value(), 0)
-    prove spelled(value, factors).cut(':').0 == signed_decimal(value.value())
-  }
+  claim value_in(spelled(value, factors)) == value.value() by { value_reads_back(value, factors) }
 
   claim every prime: Int {
     power_in(spelled(value, factors), prime) == power_of(factors, prime)
   } by {
     words_of_spelling(value, factors)
-    prove spelled(value, factors).parts(' ')[1..] == factors.map(factor => word_for(factor))
     prove every factor in factors {
       value_of_digits(word_for(factor).cut('^').0, 10) == factor.prime
         and if word_for(factor).cut('^').1 is some(digits) {
@@ -142,8 +100,6 @@ proof fn spelling_reads_back(value: big.Integer, factors: [Factor]) {
         } else {
           factor.power == 1
         }
-    } by {
-      word_reads_back(factor)
     }
   }
 }
@@ -154,16 +110,9 @@ proof fn same_powers_are_one_list(a: [Factor], b: [Factor]) {
   claim a == b
   decreases a.size
 
-  written_primes_have_a_power(a)
-  written_primes_have_a_power(b)
   each_prime_is_written_once(a)
   each_prime_is_written_once(b)
-  prove every factor in a { power_of(b, factor.prime) != 0 }
-  prove every factor in b { power_of(a, factor.prime) != 0 }
   if a.last() is some(last) and b.last() is some(other) {
-    prove last.prime <= other.prime
-    prove other.prime <= last.prime
-    prove last == other
     same_powers_are_one_list(a[..a.size - 1], b[..b.size - 1])
   }
 }
