@@ -57,6 +57,15 @@ pub fn Follower.catch_up(edit self, folder: io.Folder, audit: Audit) -> Status {
     every id: FileId { @files.has(id) == Follower.follow returned id }
   }
 
+  // And they keep their relations, unless one was rewritten.
+  claim if succeeds and not Followed.was_rewritten returned true {
+    every id, _ in @files {
+      every text: Text {
+        if (old @pool).has(id, text) { @pool.has(id, text) }
+      }
+    }
+  }
+
   var problems = Set<Text>(), found = Set<FileId>()
 
   // `walk` would give up on a whole folder if it couldn't look up one entry.
@@ -64,6 +73,11 @@ pub fn Follower.catch_up(edit self, folder: io.Folder, audit: Audit) -> Status {
   while next < names.size {
     invariant every id: FileId { found.has(id) == Follower.follow returned id }
     invariant every id in found { @files.has(id) }
+    invariant Followed.was_rewritten returned true or every id: FileId {
+      every text: Text {
+        if (old @pool).has(id, text) { @pool.has(id, text) }
+      }
+    }
 
     name = names[next]
     next += 1
@@ -121,6 +135,9 @@ fn Follower.withdraw_all_but(edit self, found: Set<FileId>) {
 
 fn Follower.status(edit self) -> Status {
   claim @has_counts(result.counts) and identical(@files, old @files)
+  claim every id: FileId {
+    every text: Text { @pool.has(id, text) == (old @pool).has(id, text) }
+  }
 
   var rejected_lines = 0
   for _, followed in @files { rejected_lines += followed.rejected_lines }
@@ -137,14 +154,15 @@ fn is_ignored(name: Str) -> Bool {
 fn Follower.follow(edit self, folder: io.Folder, name: Str, audit: Audit) -> FileId {
   claim if succeeds { @files.has(result) }
   claim every id, _ in old @files { @files.has(id) }
+  claim if succeeds { is_being_read(result) }
 
   // Only this file's relations can change, and it only loses some if it was rewritten.
-  claim before Pool.add(_, id, _) { is_being_read(id) }
-  claim before Pool.withdraw(_, id) {
-    is_being_read(id) and last Followed.was_rewritten returned true
+  claim every id: FileId {
+    every text: Text {
+      @pool.has(id, text) == (old @pool).has(id, text)
+        or is_being_read(id) and (@pool.has(id, text) or Followed.was_rewritten returned true)
+    }
   }
-
-  claim if succeeds { is_being_read(result) }
 
   file = folder.open(name)
   metadata = file_details.metadata_of(file)
@@ -175,7 +193,7 @@ spec fn is_being_read(id: FileId) -> Bool {
 fn Followed.read_new_lines(edit self, file: io.File, size: Int, id: FileId, edit pool: Pool) {
   claim every other: FileId {
     every text: Text {
-      other == id or pool.has(other, text) == (old pool).has(other, text)
+      pool.has(other, text) == (old pool).has(other, text) or other == id and pool.has(id, text)
     }
   }
 

@@ -200,6 +200,11 @@ fn Pool.kept_texts(self) -> List<Str> {
 
 fn Pool.define(edit self, take relation: Relation) -> Size {
   proved require not @texts.has(relation.text)
+  claim result == (old @texts).size and identical(@rows_in, old @rows_in)
+  claim every text: Text {
+    @texts.position(text)
+      == if text == (old relation).text { some(result) } else { (old @texts).position(text) }
+  }
 
   columns = columns_of(edit @primes, relation.odd_primes)
   @texts.add(relation.text)

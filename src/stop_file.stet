@@ -18,6 +18,7 @@ pub table next_step(found: Found, is_enough: Bool) -> Step {
 }
 
 pub fn inspect(folder: io.Folder) -> Found {
+  claim io.Folder.read called
   claim before io.Folder.read(_, path, _) { path == "STOP" }
   claim if fails { io.Folder.read failed _ }
   claim (succeeds and result is :missing) == io.Folder.read failed io.Error { reason: :missing, .. }
