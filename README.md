@@ -35,20 +35,36 @@ A line has a value of any sign, a colon and the value's primes, in any order. Th
 
 A line counts once its newline is written, if every factor is prime and they multiply to the value. A negative value counts as having the prime -1, which isn't written. A prime has to be below 2^63, and a line can have 4,096 bytes.
 
-Every file in FOLDER and its subfolders is read, except hidden ones. To withdraw a file, remove it, move it out, or start its name with a dot. inotify wakes the watcher, which also polls every 10 s for what other machines write to a shared disk.
+Every file in FOLDER and its subfolders is read, except hidden ones and FOLDER/STOP. To withdraw a file, remove it, move it out, or start its name with a dot. inotify wakes the watcher, which also polls every 10 s for what other machines write to a shared disk.
 
 On four cores, five million relations of 60 digits take 13 s and 2 GB to load. After that, only new lines are verified, and only the relations that they may affect are pruned again.
 
 ## What's proved
-- After any insertions and removals, the core is exactly what pruning from scratch gives, and its relations and primes are counted correctly (src/pruning.stet).
-- A relation takes part in pruning exactly while some file has it. Adding one that a file already has changes neither the count nor the core. Withdrawing a file leaves what every other file has (src/pool.stet).
-- The stop file is written only if the latest look found enough. It's removed only if that look found too little, and the file had just been recognized as the watcher's own (src/watcher.stet).
-- The program changes no file but STOP, which it saves by way of a hidden temporary file (src/main.stet).
+Each proof is about calls that return, so none rules out a panic or running out of memory.
 
-The check of a line's product, made on every line, is proved to pass only if the factors multiply to the value's magnitude.
+**Relations** (src/relations.stet). These start from a line's value and factors, once they've been read.
+- Every line is checked as it arrives. The check passes exactly if each factor passes the test of primality, and they multiply to the value's magnitude.
+- A relation's text has the line's value and the line's power of each prime. It's the same however the factors were ordered or grouped.
+
+**The core** (src/pool.stet, src/pruning.stet)
+- After any additions and withdrawals, the core is exactly what pruning the files' relations from scratch gives, going by the primes that each has to an odd power, and its sign. The counts of relations, of those in the core and of their primes are right.
+- Adding a relation that a file already has changes neither the count nor the core. Withdrawing a file leaves what every other file has.
+- `core` prints exactly that core. `count` exits with 0 exactly if the core has the excess that was asked for, and no file was found unreadable (src/main.stet).
+
+**A look at the folder** (src/follower.stet)
+- Afterward, only the files that it came to and read have relations that count, and it returns the counts of those relations.
+- Reading one file never changes what another has, and a file that's read only loses relations if it's found to have been rewritten. Files are told apart by device and inode.
+
+**The stop file** (src/watcher.stet, src/stop_file.stet, src/main.stet)
+- It's written only if the latest look found the excess that the command line asked for, and the folder has been synced. It's removed only if the latest look found less, and the file was last read with the watcher's mark at its start.
+- Before either, the watcher has asked for an audit of every file, and then taken a quick look.
+- Each round of the watcher writes it, if all of that round's looks find enough and no stop file. It removes it, if they all find too little and the watcher's own file. The only exception is a round in which a file operation fails.
+- The program changes no file but STOP, which it saves by way of a hidden temporary file.
 
 ## What's only tested
-- Reading a line, the test of primality, finding the primes with odd powers, giving equal relations the same spelling, handing their primes to the pruner, and passing its results on to the output and the stop file.
-- Noticing that a file has grown, or has been renamed, rewritten or withdrawn. The tests compare random changes with a slow model.
-- Recognizing the watcher's own stop file, and that it does get written and removed, even after a full disk, a kill or a power cut.
+- Splitting a file into finished lines, reading a line's numbers, and handing each accepted line to the pool.
+- The test of primality. That equal values are one relation depends on it.
+- Finding every file, and noticing that one has grown, or has been renamed, rewritten or made unreadable, whether by a quick look or an audit. The tests compare random changes with a slow model, and try two disks, times that were put back and a coarse clock.
+- That the rounds keep coming, and on time, and that the stop file is right after a full disk, a kill or a power cut.
+- The defaults, and the wording of the counts.
 - The built program, with real workers at once (test/watch.sh), and against a separate model on 200,000 relations (test/large.py). A network disk hasn't been tried.
