@@ -234,3 +234,26 @@ test "a file that's moved at any point of a look is counted in the end" with sce
     watch.signal(:kill)
   })
 }
+
+fn rename(from: Path, to: Path) {
+  main_host().edit_disk(disk => {
+    with Fs = edit disk { _ = Fs.rename(:path(from), :path(to)) }
+  })
+}
+
+test "count and core don't miss a file that's renamed while they read" with scenarios {
+  with_files(() => {
+    command = each("count work --excess 1", "core work")
+    undisturbed = run_command(command)
+    operation = each(1..=100)
+    (disturbed, renamed) = sim.pause_at_file_operation(
+      operation,
+      1m,
+      () => run_command(command),
+      _ => rename("work/b", "work/b.done"),
+    )
+
+    if operation == 100 { expect renamed is none }  // So no operation was left out.
+    expect disturbed == undisturbed
+  })
+}

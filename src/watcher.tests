@@ -1,5 +1,6 @@
 import file_details
 import system { FakeDisk, FakeLog, FakeStdout }
+import ./mover { Move, Mover }
 
 with Fs, Disk, FileInfo, FileControl = FakeDisk.new(),
   Log = FakeLog.new(),
@@ -230,4 +231,20 @@ test "a subfolder that can't be read doesn't hold up the stop file" {
   file_details.chmod("work/lost+found", 0)
   var watcher = Watcher.new(1)
   expect watcher.stops() and Log.lines.size == 1
+}
+
+test "the stop file stays while the files are tidied into another folder" {
+  work().make_folders("done")
+  work().make_folders("todo")
+  for n in 1..=40 { work().save("todo/{n}", "{1 << n}: 2^{n}\n") }
+  var watcher = Watcher.new(39)
+  expect watcher.stops()
+
+  var mover = Mover.new(List.filled_by(40, n => {
+    Move { call: 12 * n, from: "work/todo/{40 - n}", to: "work/done/{40 - n}" }
+  }))
+
+  with FileInfo = edit mover {
+    while work().exists("todo/1") { expect watcher.stops() }
+  }
 }
