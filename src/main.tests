@@ -4,7 +4,9 @@ import server/scenarios {
   CommandResult, becomes_true, consistently, main_host, read_file, remove_file, run_command,
   set_disk_fault, start_command, wait, write_file,
 }
+import system { FakeDisk, FakeStdout }
 import ./model
+import ./mover { Mover }
 
 // The core of these two has four relations and three primes. 77 has the only 11, and without it 14
 // has the only 7.
@@ -256,4 +258,17 @@ test "count and core don't miss a file that's renamed while they read" with scen
     if operation == 100 { expect renamed is none }  // So no operation was left out.
     expect disturbed == undisturbed
   })
+}
+
+test "count and core find every file, wherever and whenever it's moved" (seed: u64)
+    with Fs, Disk, FileInfo, FileControl = FakeDisk.new(), Console = FakeStdout.new() {
+  var mover = Mover.drawn(seed, calls: each(20, 150))
+  with FileInfo = edit mover {
+    if each(false, true) {
+      expect count("work", Goal { excess: 8 }) == 0
+      expect Console.out == "files=8 rejected=0 relations=8 core=8 primes=0 excess=8\n"
+    } else {
+      expect print_core("work") == 0 and Console.out.utf8_lossy().lines().size == 8
+    }
+  }
 }

@@ -248,3 +248,15 @@ test "the stop file stays while the files are tidied into another folder" {
     while work().exists("todo/1") { expect watcher.stops() }
   }
 }
+
+test "moving files within the folder is no news, wherever and whenever it's done" (seed: u64) {
+  var mover = Mover.drawn(seed, calls: each(20, 150)), watcher = Watcher.new(8)
+  expect watcher.stops()
+
+  before = printed()
+  with FileInfo = edit mover {
+    for _ in 0..6 { expect watcher.stops() }
+  }
+
+  expect printed() == before
+}
