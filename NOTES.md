@@ -18,6 +18,7 @@
 - Two lines are the same relation if their values are equal. `core` prints each in one spelling, without its note.
 - A square has no odd primes, so it's always in the core. Zero is rejected.
 - A file that's cut, replaced or rewritten is withdrawn and read afresh. An edit in the middle of a file that also grows may take about ten minutes to be noticed, however long `--poll` is, but it's always looked for before the stop file changes.
+- A file that's renamed or moved within the folder keeps counting, even if that happens during a look. Only one that's moved again and again, within moments, can be left out of a look.
 - A file that can't be read is withdrawn until it can be. Symbolic links, pipes and devices aren't read. Each is reported once.
 - The first three bad lines of each file are logged, and the rest are only counted. `watch` doesn't print the counts again for bad lines alone.
 - New relations can lower the excess, if they bring more primes than relations into the core. The stop file is taken back then too.

@@ -64,7 +64,7 @@ Each proof is about calls that return, so none rules out a panic or running out 
 ## What's only tested
 - Splitting a file into finished lines, reading a line's numbers, and handing each accepted line to the pool.
 - The test of primality. That equal values are one relation depends on it.
-- Finding every file, and noticing that one has grown, or has been renamed, rewritten or made unreadable, whether by a quick look or an audit. The tests compare random changes with a slow model, and try two disks, times that were put back and a coarse clock.
+- Finding every file, and noticing that one has grown, or has been renamed, rewritten or made unreadable, whether by a quick look or an audit. The tests compare random changes with a slow model, move files about during a look, and try two disks, times that were put back and a coarse clock.
 - That the rounds keep coming, and on time, and that the stop file is right after a full disk, a kill or a power cut.
 - The defaults, and the wording of the counts.
 - The built program, with real workers at once (test/watch.sh), and against a separate model on 200,000 relations (test/large.py). A network disk hasn't been tried.

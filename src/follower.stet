@@ -10,6 +10,10 @@ import ./relations
 
 const max_logged_rejections = 3  // for each file
 
+// A sweep can miss a file that's moved meanwhile. To be missed by all of these, a file has to be
+// moved during each. There's a limit so that busy workers can't keep a look from ending.
+const max_sweeps = 3
+
 // How hard to look for an edit in the middle of a file that has grown too. Finding one means
 // reading the whole file again. Any other change is always looked for.
 pub type Audit = no_files | changed_files | all_files
@@ -66,13 +70,68 @@ pub fn Follower.catch_up(edit self, folder: io.Folder, audit: Audit) -> Status {
     }
   }
 
-  var problems = Set<Text>(), found = Set<FileId>()
-
-  // `walk` would give up on a whole folder if it couldn't look up one entry.
-  var names = folder.list_names(), next = 0
-  while next < names.size {
+  var found = Set<FileId>(), problems = Set<Text>()
+  for _ in 0..max_sweeps {
     invariant every id: FileId { found.has(id) == Follower.follow returned id }
     invariant every id in found { @files.has(id) }
+    invariant Followed.was_rewritten returned true or every id: FileId {
+      every text: Text {
+        if (old @pool).has(id, text) { @pool.has(id, text) }
+      }
+    }
+
+    had_every_name = @sweep(folder, audit, edit found, edit problems)
+    if had_every_name and @files.all((id, _) => found.has(id)) { break }
+  }
+
+  @withdraw_all_but(found)
+  for problem in problems.difference(@problems) {
+    Log.line("enough: not counting {system.unquoted_line(problem)}")
+  }
+
+  @problems = problems
+  @status()
+}
+
+// For a caller that only asks once. A first look is slow, and can't tell that it has missed a file,
+// since it doesn't know of any. So a second has the last word.
+pub fn Follower.survey(edit self, folder: io.Folder) -> Status {
+  claim if succeeds { @has_counts(result.counts) }
+
+  _ = @catch_up(folder, :no_files)
+  @catch_up(folder, :no_files)
+}
+
+// Follows each file that it comes to. Returns false if a name was gone by the time it got there.
+fn Follower.sweep(
+  edit self,
+  folder: io.Folder,
+  audit: Audit,
+  edit found: Set<FileId>,
+  edit problems: Set<Text>,
+) -> Bool {
+  claim if fails { io.Folder.list_names failed _ }
+  claim every id: FileId {
+    found.has(id) == ((old found).has(id) or Follower.follow returned id)
+  }
+
+  claim every id in found { @files.has(id) or (old found).has(id) }
+  claim every id, _ in old @files { @files.has(id) }
+  claim Followed.was_rewritten returned true or every id: FileId {
+    every text: Text {
+      if (old @pool).has(id, text) { @pool.has(id, text) }
+    }
+  }
+
+  // `walk` would give up on a whole folder if it couldn't look up one entry.
+  var names = folder.list_names(), next = 0, had_every_name = true
+  while next < names.size {
+    invariant every id: FileId {
+      found.has(id) == ((old found).has(id) or Follower.follow returned id)
+    }
+
+    invariant every id in found { @files.has(id) or (old found).has(id) }
+    invariant every id, _ in old @files { @files.has(id) }
     invariant Followed.was_rewritten returned true or every id: FileId {
       every text: Text {
         if (old @pool).has(id, text) { @pool.has(id, text) }
@@ -87,20 +146,20 @@ pub fn Follower.catch_up(edit self, folder: io.Folder, audit: Audit) -> Status {
       if folder.stat(name)?.kind == :folder {
         names.append(folder.list_names(name).map(inner => "{name}/{inner}"))
       } else {
-        _ = found.add(@follow(folder, name, audit))
+        id = @follow(folder, name, audit, found)
+        _ = found.add(id)
       }
     } catch failure {
-      if failure.reason is not :missing { problems.add(failure.unquoted()) }
+      // A folder may have taken a file's name meanwhile, or the other way round.
+      if failure.reason is :missing | :is_folder | :not_folder {
+        had_every_name = false
+      } else {
+        problems.add(failure.unquoted())
+      }
     }
   }
 
-  @withdraw_all_but(found)
-  for problem in problems.difference(@problems) {
-    Log.line("enough: not counting {system.unquoted_line(problem)}")
-  }
-
-  @problems = problems
-  @status()
+  had_every_name
 }
 
 pub fn Follower.each_in_core<E>(edit self, handle: fn(Str) fails E) { @pool.each_in_core(handle) }
@@ -151,7 +210,13 @@ fn is_ignored(name: Str) -> Bool {
 
 // No file is held open between looks, so there can be more of them than descriptors. A new file
 // that gets an old one's inode then looks like a rewrite, and is handled as one.
-fn Follower.follow(edit self, folder: io.Folder, name: Str, audit: Audit) -> FileId {
+fn Follower.follow(
+  edit self,
+  folder: io.Folder,
+  name: Str,
+  asked: Audit,
+  found: Set<FileId>,
+) -> FileId {
   claim if succeeds { @files.has(result) }
   claim every id, _ in old @files { @files.has(id) }
   claim if succeeds { is_being_read(result) }
@@ -169,6 +234,8 @@ fn Follower.follow(edit self, folder: io.Folder, name: Str, audit: Audit) -> Fil
   id = FileId { device: metadata.device, inode: metadata.inode }
   version = Version { size: metadata.size, modified: metadata.modified, changed: metadata.changed }
 
+  // Once in a look is enough.
+  audit = if found.has(id) { Audit.no_files } else { asked }
   edit followed = @files.get_or_insert(id, Followed { tail: Tail.new() })
   if followed.was_rewritten(file, version, audit) {
     @pool.withdraw(id)

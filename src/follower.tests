@@ -2,6 +2,7 @@ import random
 import system { FakeDisk, FakeLog }
 import unix
 import ./model
+import ./mover { Move, Mover }
 
 with Fs, Disk, FileInfo, FileControl = FakeDisk.new(), Log = FakeLog.new()
 
@@ -147,6 +148,23 @@ test "a file that's renamed or linked isn't taken for a new one" {
   work().rename("a", "b")
   file_details.make_hard_link("work/b", "work/c")
   expect follower.catch_up(work(), :no_files) == before and Log.lines.size == 1
+}
+
+test "a folder and a file that trade names during a look are both read" {
+  work().make_folders("a")
+  append("a/inner", lines_for([6]))
+  append("b", lines_for([10]))
+  call = each(0..12)
+  var follower = Follower.new()
+  var mover = Mover.new([
+    Move { call, from: "work/a", to: "work/c" },
+    Move { call, from: "work/b", to: "work/a" },
+    Move { call, from: "work/c", to: "work/b" },
+  ])
+
+  with FileInfo = edit mover {
+    expect follower.survey(work()).counts.relations == 2 and Log.lines.is_empty()
+  }
 }
 
 test "an edit in the middle of a growing file is found by the next audit" {

@@ -66,8 +66,8 @@ claim never uses files except [
 fn count(path: Path, goal: Goal) -> u8 {
   // A script that asks is told that there's enough just when there is, and all could be read.
   claim if succeeds {
-    Follower.catch_up.calls.size == 1
-      and any Follower.catch_up(follower, _, _) returned seen {
+    Follower.survey.calls.size == 1
+      and any Follower.survey(follower, _) returned seen {
         follower.has_counts(seen.counts)
           and result
             == if not follower.problems.is_empty() {
@@ -81,7 +81,7 @@ fn count(path: Path, goal: Goal) -> u8 {
   }
 
   var follower = Follower.new()
-  status = follower.catch_up(io.Folder.open_to_read(path), :no_files)
+  status = follower.survey(io.Folder.open_to_read(path))
   Console.print(status.summary())
   if not follower.problems.is_empty() { return trouble }
   if status.counts.is_enough(goal.excess) { 0 } else { not_enough }
@@ -89,14 +89,14 @@ fn count(path: Path, goal: Goal) -> u8 {
 
 fn print_core(path: Path) -> u8 {
   claim if succeeds {
-    Follower.catch_up.calls.size == 1
-      and any Follower.catch_up(follower, _, _) returned _ {
+    Follower.survey.calls.size == 1
+      and any Follower.survey(follower, _) returned _ {
         io.printed() == follower.useful_texts().flat_map(text => "{text}\n".bytes)
       }
   }
 
   var follower = Follower.new()
-  _ = follower.catch_up(io.Folder.open_to_read(path), :no_files)
+  _ = follower.survey(io.Folder.open_to_read(path))
   print_useful(edit follower)
   if follower.problems.is_empty() { 0 } else { trouble }
 }
