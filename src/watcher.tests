@@ -1,5 +1,6 @@
 import file_details
 import system { FakeDisk, FakeLog, FakeStdout }
+import unix
 import ./mover { Move, Mover }
 
 with Fs, Disk, FileInfo, FileControl = FakeDisk.new(),
@@ -259,4 +260,39 @@ test "moving files within the folder is no news, wherever and whenever it's done
   }
 
   expect printed() == before
+}
+
+// The fake disk doesn't go by other users' modes. This makes a file that we can't read look like
+// one that its owner can.
+data OtherOwners {}
+
+OtherOwners is FileInfo {
+  forward stat_of,
+    id_of,
+    open_parent,
+    read_folder,
+    read_names,
+    read_link_in,
+    disk_space,
+    get_attribute,
+    read_attributes,
+    check_access,
+    has_writer_in,
+    real_path_of,
+    take_cause,
+    forget_causes,
+    are_new_files_private
+
+  fn stat(self, at: system.At, follow: Bool) -> FileInfo.stat {
+    answer = FileInfo.stat(at, follow)
+    :ok(metadata) = answer else return answer
+    :ok(unix.Metadata { ..metadata, mode: metadata.mode | 0o400 })
+  }
+}
+
+test "another user's private file doesn't hold up the stop file" {
+  work().save("a", three + fourth)
+  work().save(each("b", ".b.swp"), "", mode: 0o200)
+  var watcher = Watcher.new(1)
+  with FileInfo = OtherOwners {} { expect watcher.stops() }
 }
