@@ -296,3 +296,29 @@ test "another user's private file doesn't hold up the stop file" {
   var watcher = Watcher.new(1)
   with FileInfo = OtherOwners {} { expect watcher.stops() }
 }
+
+type Clutter = private_file | private_folder | sealed_folder | link | broken_link | pipe
+
+test "nothing else in the folder holds up the stop file" {
+  // Many files are synced in another way than a few are, if the disk allows it.
+  for n in 0..each(1, 40) { work().save("a{n}", three + fourth, mode: 0o444) }
+  Fs.syncs_like_mac = each(false, true)
+
+  work().make_folders("node/.old")
+  name = each("b", ".b", "node/b", "node/.old/b")
+  match each(Clutter.all) {
+    :private_file => work().save(name, fourth, mode: 0o200)
+    :private_folder => work().make_folders(name, mode: 0)
+    :sealed_folder => {
+      work().make_folders(name)
+      work().save("{name}/c", fourth)
+      file_details.chmod(system.any_path("work/{name}"), 0o400)
+    }
+    :link => file_details.make_symlink_below(work(), name, ".")
+    :broken_link => file_details.make_symlink_below(work(), name, "nowhere")
+    :pipe => file_details.make_pipe(system.any_path("work/{name}"), 0o644)
+  }
+
+  var watcher = Watcher.new(1)
+  with FileInfo = OtherOwners {} { expect watcher.stops() }
+}
