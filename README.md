@@ -56,7 +56,7 @@ Each proof is about calls that return, so none rules out a panic or running out 
 - Reading one file never changes what another has, and a file that's read only loses relations if it's found to have been rewritten. Files are told apart by device and inode.
 
 **The stop file** (src/watcher.stet, src/stop_file.stet, src/main.stet)
-- It's written only if the latest look found the excess that the command line asked for, and the folder has been synced. It's removed only if the latest look found less, and the file was last read with the watcher's mark at its start.
+- It's written only if the latest look found the excess that the command line asked for, and the files have been synced. It's removed only if the latest look found less, and the file was last read with the watcher's mark at its start.
 - Before either, the watcher has asked for an audit of every file, and then taken a quick look.
 - Each round of the watcher writes it, if all of that round's looks find enough and no stop file. It removes it, if they all find too little and the watcher's own file. The only exception is a round in which a file operation fails.
 - The program changes no file but STOP, which it saves by way of a hidden temporary file.

@@ -22,6 +22,7 @@ pub type Audit = no_files | changed_files | all_files
 data Version { size: Int, modified: FileTime, changed: FileTime }
 
 type Followed {
+  name: Text = "",  // where it was last found
   tail: Tail,
   version: Version? = none,
   needs_audit: Bool = false,
@@ -162,6 +163,21 @@ fn Follower.sweep(
   had_every_name
 }
 
+// Makes the files that count durable. Syncing the whole tree would fail on any that we can't open.
+pub fn Follower.sync(self, folder: io.Folder) {
+  claim if succeeds { io.Folder.sync_all returned _ } else { io.Folder.sync_all failed _ }
+
+  var paths = Set<Text>()
+  for _, followed in @files { paths.extend(paths_down_to(followed.name)) }
+  folder.sync_all(paths.keys())
+}
+
+// For a/b these are "", a and a/b. A file's name is only durable once its folders are.
+fn paths_down_to(name: Str) -> List<Text> {
+  steps = name.split('/').list()
+  List.filled_by(steps.size + 1, depth => steps[..depth].join("/"))
+}
+
 pub fn Follower.each_in_core<E>(edit self, handle: fn(Str) fails E) { @pool.each_in_core(handle) }
 
 fn Follower.withdraw_all_but(edit self, found: Set<FileId>) {
@@ -246,6 +262,7 @@ fn Follower.follow(
   // tick of the disk's clock would leave the version as it is.
   followed.needs_audit = followed.version != version or followed.needs_audit and audit is :no_files
   followed.version = version
+  followed.name = name
 
   followed.read_new_lines(file, version.size, id, edit @pool)
   id

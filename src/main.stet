@@ -58,7 +58,7 @@ claim never uses files except [
   files.read,
   io.Folder.open_to_edit,
   io.Folder.lock,
-  io.Folder.sync_tree,
+  io.Folder.sync_all,
   io.Folder.save_new,
   io.Folder.remove,
 ]

@@ -29,7 +29,7 @@ pub fn Watcher.update(edit self, folder: io.Folder, audit: Audit) {
     last Follower.catch_up returned seen and excess_in(seen) < old @needed_excess
   }
 
-  claim before stop_file.write(_, _) { was_confirmed() and io.Folder.sync_tree returned _ }
+  claim before stop_file.write(_, _) { was_confirmed() and io.Folder.sync_all returned _ }
   claim before stop_file.take_back(_) { was_confirmed() and last stop_file.inspect returned :ours }
 
   // It always looks, and it has to change the stop file unless something that it saw says not to.
@@ -53,7 +53,7 @@ pub fn Watcher.update(edit self, folder: io.Folder, audit: Audit) {
   claim if fails {
     Follower.catch_up failed _
       or stop_file.inspect failed _
-      or io.Folder.sync_tree failed _
+      or io.Folder.sync_all failed _
       or io.Folder.save_new failed _
       or io.Folder.remove failed _
   }
@@ -65,7 +65,7 @@ pub fn Watcher.update(edit self, folder: io.Folder, audit: Audit) {
   // Workers that have stopped may be hard to start again. So their relations have to outlast a
   // power cut if the stop file does, and every file is audited. That can take a while, so a quick
   // look has the last word.
-  if step is :write { folder.sync_tree() }
+  if step is :write { @follower.sync(folder) }
   _ = @look(folder, :all_files)
   status = @look(folder, :no_files)
   if @next_step(folder, status) != step { return }
