@@ -322,3 +322,31 @@ test "nothing else in the folder holds up the stop file" {
   var watcher = Watcher.new(1)
   with FileInfo = OtherOwners {} { expect watcher.stops() }
 }
+
+test "relations that arrive during the audit don't stop the workers until they're synced" {
+  work().save("b", "")
+  work().save("z", "#\n{fourth}{three}{padding}")
+  var watcher = Watcher.new(2)
+  expect not watcher.stops()
+
+  // A quick look misses that z has lost its fourth relation, which then arrives in b.
+  work().save("a", "4: 2 2\n")
+  work().open_to_write("z").write_at(2, "?")
+  work().open_to_write("z").add("#\n")
+  with Log = meddler("b", fourth) { watcher.update(work(), :no_files) }
+
+  Disk.restart(each(0..10))
+  if work().exists("STOP") { expect work().read_text("b") == fourth }
+}
+
+test "relations on a second disk outlast a power cut too" {
+  work().make_folders("disk")
+  Fs.mount("work/disk")
+  for n in 0..40 { work().save("disk/empty{n}", "") }
+  work().open_to_write("disk/a", durable: false).add(three + fourth)
+  var watcher = Watcher.new(1)
+  expect watcher.stops()
+
+  Disk.restart(each(0..10))
+  expect work().read_text("disk/a") == three + fourth
+}
