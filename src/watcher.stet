@@ -29,7 +29,14 @@ pub fn Watcher.update(edit self, folder: io.Folder, audit: Audit) {
     last Follower.catch_up returned seen and excess_in(seen) < old @needed_excess
   }
 
-  claim before stop_file.write(_, _) { was_confirmed() and io.Folder.sync_all returned _ }
+  // The relations that have been made to outlast a power cut are enough by themselves.
+  claim before stop_file.write(_, _) { was_confirmed() and Follower.sync returned _ }
+  claim before Follower.sync(_, _) {
+    last Follower.catch_up(audit: kind) returned seen
+      and kind is :all_files
+      and excess_in(seen) >= old @needed_excess
+  }
+
   claim before stop_file.take_back(_) { was_confirmed() and last stop_file.inspect returned :ours }
 
   // It always looks, and it has to change the stop file unless something that it saw says not to.

@@ -1,6 +1,7 @@
 import file_details
 import system { FakeDisk, FakeLog, FakeStdout }
 import unix
+import ./model
 import ./mover { Move, Mover }
 
 with Fs, Disk, FileInfo, FileControl = FakeDisk.new(),
@@ -349,4 +350,25 @@ test "relations on a second disk outlast a power cut too" {
 
   Disk.restart(each(0..10))
   expect work().read_text("disk/a") == three + fourth
+}
+
+test "a count after a power cut agrees with the stop file, wherever the files are" {
+  work().make_folders("disk")
+  Fs.mount("work/disk")
+  Fs.syncs_like_mac = each(false, true)
+
+  // Each file has one relation, and all are needed. Nothing has been synced, not even a folder.
+  places = each("work", "work/a/b", "work/disk", "work work/a work/disk/a/b").words().list()
+  needed = each(3, 40, 120)
+  for n in 1..=needed {
+    place = system.any_path(places[n % places.size])
+    io.make_folders(place, durable: false)
+    io.open_to_write("{place}/{n}", durable: false).add(model.line_for(n * n))
+  }
+
+  var watcher = Watcher.new(needed), next_run = Follower.new()
+  expect watcher.stops()
+
+  Disk.restart(each(0..4))
+  expect work().exists("STOP") and next_run.survey(work()).counts.excess() == needed
 }
