@@ -23,7 +23,7 @@
 - The first three bad lines of each file are logged, and the rest are only counted. `watch` doesn't print the counts again for bad lines alone.
 - New relations can lower the excess, if they bring more primes than relations into the core. The stop file is taken back then too.
 - The stop file is the watcher's own if it begins with `# enough relations to stop: `. A folder, a link, an unreadable file or one over 1,024 bytes is somebody else's. One that a person writes in the instant between that check and a removal is lost.
-- The files that count are synced before the stop file is written, so a power cut can't keep the stop file and lose the relations that led to it. Lines that arrive after that sync may be lost, and the next run takes the stop file back if they were needed.
+- The files that count are synced before the stop file is written, so a power cut can't keep the stop file and lose the relations that led to it. That doesn't cover a file that's moved or replaced during the last audit, or later. The next run takes the stop file back if such a file was needed and lost.
 - The watcher saves nothing else, so a new run reads every file again. It leaves the stop file as it is until it has done so, and when it ends.
 - The watcher looks at most once a second, apart from confirming a change to the stop file.
 - If a look or a change to the stop file fails, the watcher says so and tries again. It exits with 2 if its folder is removed or replaced, or if another watcher holds the folder's flock.

@@ -56,7 +56,7 @@ Each proof is about calls that return, so none rules out a panic or running out 
 - Reading one file never changes what another has, and a file that's read only loses relations if it's found to have been rewritten. Files are told apart by device and inode.
 
 **The stop file** (src/watcher.stet, src/stop_file.stet, src/main.stet)
-- It's written only if the latest look found the excess that the command line asked for, and the files have been synced. It's removed only if the latest look found less, and the file was last read with the watcher's mark at its start.
+- It's written only if the latest look found the excess that the command line asked for, and so did an audit whose files were then synced. It's removed only if the latest look found less, and the file was last read with the watcher's mark at its start.
 - Before either, the watcher has asked for an audit of every file, and then taken a quick look.
 - Each round of the watcher writes it, if all of that round's looks find enough and no stop file. It removes it, if they all find too little and the watcher's own file. The only exception is a round in which a file operation fails.
 - The program changes no file but STOP, which it saves by way of a hidden temporary file.
@@ -65,6 +65,6 @@ Each proof is about calls that return, so none rules out a panic or running out 
 - Splitting a file into finished lines, reading a line's numbers, and handing each accepted line to the pool.
 - The test of primality. That equal values are one relation depends on it.
 - Finding every file, and noticing that one has grown, or has been renamed, rewritten or made unreadable, whether by a quick look or an audit. The tests compare random changes with a slow model, move files about during a look, and try two disks, times that were put back and a coarse clock.
-- That the rounds keep coming, and on time, and that the stop file is right after a full disk, a kill or a power cut.
+- That the rounds keep coming, and on time, that a sync reaches every file that counts, and that the stop file is right after a full disk, a kill or a power cut.
 - The defaults, and the wording of the counts.
 - The built program, with real workers at once (test/watch.sh), and against a separate model on 200,000 relations (test/large.py). A network disk hasn't been tried.

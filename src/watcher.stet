@@ -69,11 +69,13 @@ pub fn Watcher.update(edit self, folder: io.Folder, audit: Audit) {
   step = @next_step(folder, glance)
   if step is :leave { return }
 
-  // Workers that have stopped may be hard to start again. So their relations have to outlast a
-  // power cut if the stop file does, and every file is audited. That can take a while, so a quick
+  // Workers that have stopped may be hard to start again. So every file is audited, and what the
+  // audit found has to outlast a power cut if the stop file does. Both can take a while, so a quick
   // look has the last word.
+  audited = @look(folder, :all_files)
+  if @next_step(folder, audited) != step { return }
+
   if step is :write { @follower.sync(folder) }
-  _ = @look(folder, :all_files)
   status = @look(folder, :no_files)
   if @next_step(folder, status) != step { return }
 

@@ -335,9 +335,10 @@ test "relations that arrive during the audit don't stop the workers until they'r
   work().open_to_write("z").write_at(2, "?")
   work().open_to_write("z").add("#\n")
   with Log = meddler("b", fourth) { watcher.update(work(), :no_files) }
+  expect watcher.stops()
 
   Disk.restart(each(0..10))
-  if work().exists("STOP") { expect work().read_text("b") == fourth }
+  expect work().exists("STOP") and work().read_text("b") == fourth
 }
 
 test "relations on a second disk outlast a power cut too" {
