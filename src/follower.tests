@@ -179,6 +179,17 @@ test "an edit in the middle of a growing file is found by the next audit" {
   expect follower.relations_after(each(Audit.changed_files, Audit.all_files)) == 1
 }
 
+test "a file that's moved during an audit is still audited" {
+  rest = lines_for([6]).repeat(100)
+  append("a", "10: 2 5\n{rest}")
+  var follower = Follower.new()
+  expect follower.relations_after(:no_files) == 2
+
+  overwrite("a", "10: 2 7\n{rest}{rest}")
+  var mover = Mover.new([Move { call: each(0..6), from: "work/a", to: "work/b" }])
+  with FileInfo = edit mover { expect follower.relations_after(:all_files) == 1 }
+}
+
 test "a file that can't be read doesn't count until it can, and is reported once" {
   append("a", lines_for([6]))
   var follower = Follower.new()
