@@ -150,6 +150,20 @@ test "a file that's renamed or linked isn't taken for a new one" {
   expect follower.catch_up(work(), :no_files) == before and Log.lines.size == 1
 }
 
+test "a file that's renamed twice during a look still counts, known or not" {
+  append("a", lines_for([6]))
+  var follower = Follower.new()
+  if each(false, true) { expect follower.relations_after(:no_files) == 1 }
+
+  first = each(0..8)
+  var mover = Mover.new([
+    Move { call: first, from: "work/a", to: "work/b" },
+    Move { call: first + each(0..8), from: "work/b", to: "work/c" },
+  ])
+
+  with FileInfo = edit mover { expect follower.relations_after(:no_files) == 1 }
+}
+
 test "a folder and a file that trade names during a look are both read" {
   work().make_folders("a")
   append("a/inner", lines_for([6]))
