@@ -5,6 +5,9 @@
 - **Does a prime with an even power make a relation useless?** Read word for word, the spec discards `147: 3 7^2` unless another relation has 7 to an odd power. But a square never needs a partner, so we only look at the primes that a relation has to an odd power.
 - **How many is "sufficiently"?** The core has to have `--excess` more relations than primes, which is 64 by default.
 - **What if a file is withdrawn after the stop?** The watcher keeps running, and takes its stop file back if there's no longer enough.
+- **Should the watcher wait for whoever reads its output?** It does, so once the pipe of `enough watch work | less` is full, no stop file is written until somebody reads on. It could drop lines of counts instead.
+- **Should a broken link named STOP count as somebody's stop file?** It does, and the watcher says nothing, though a worker's `test -e STOP` never sees it. The watcher could warn of it, or replace it.
+- **Is ten minutes soon enough to notice an edit in the middle of a growing file?** Until then the watcher's counts, and a stop file that's there already, can be wrong. Noticing at once means reading each growing file whole at every look.
 
 ## Rules that must always hold
 1. The core is what pruning all the accepted relations from scratch would give.

@@ -10,7 +10,7 @@
 | `enough count FOLDER [--excess N]` | Prints the counts once, and exits with 0 if there's enough, or else 1. |
 | `enough core FOLDER` | Prints the useful relations. Save them outside FOLDER, or they count as one more copy. |
 
-Exit code 2 means trouble, such as a wrong option or something that `count` or `core` couldn't read.
+Exit code 2 means trouble, such as a wrong option or something that `count` or `core` couldn't read. If their output can't be written, the code is 101 in place of 0.
 
 Here four workers factor random numbers until they're told to stop:
 
