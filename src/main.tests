@@ -103,6 +103,20 @@ test "watch answers a change at once, without waiting to poll" with scenarios {
   })
 }
 
+test "watch goes on once its reader has gone" with scenarios {
+  with_files(() => {
+    watch = start_command("watch work --excess 2")
+    wait(2s)
+    watch.close_output()
+    write_file("work/c", "30: 2 3 5\n")
+    expect becomes_true(2s, () => is_stopped())
+
+    remove_file("work/c")
+    expect becomes_true(2s, () => not is_stopped()) and watch.exit_code() is none
+    watch.signal(:kill)
+  })
+}
+
 test "without inotify, watch polls" with scenarios {
   with_files(() => {
     main_host().edit_disk(disk => { disk.max_watches = 0 })
