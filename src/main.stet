@@ -63,6 +63,13 @@ claim never uses files except [
   io.Folder.remove,
 ]
 
+// Console, Log, Stdout and Stderr wait for their reader, and some die with it. They're left off this
+// list, so that nothing that the watcher calls can reach them.
+fn watch(path: Path, options: Watching) -> u8 uses files, tasks, Clock, Random, Timer {
+  daemon.run(path, options.excess, options.poll)
+  0
+}
+
 fn count(path: Path, goal: Goal) -> u8 {
   // A script that asks is told that there's enough just when there is, and all could be read.
   claim if succeeds {
@@ -109,10 +116,7 @@ fn print_useful(edit follower: Follower) {
 
 fn run(command: Command) -> u8 {
   match command {
-    :watch(folder, options) => {
-      daemon.run(folder.path(), options.excess, options.poll)
-      0
-    }
+    :watch(folder, options) => watch(folder.path(), options)
     :count(folder, goal) => count(folder.path(), goal)
     :core(folder) => print_core(folder.path())
   }
