@@ -1,6 +1,10 @@
 import system { FakeDisk, FakeStdout }
+import ./output { Output }
+import ./readers { Readers }
 
-with Fs, Disk, FileInfo, FileControl = FakeDisk.new(), Console = FakeStdout.new()
+with Fs, Disk, FileInfo, FileControl = FakeDisk.new(),
+  Console = FakeStdout.new(),
+  Output = Readers {}
 
 test "no stop file is written in a folder that was moved away or replaced" {
   folder = io.Folder.open_or_create("work")

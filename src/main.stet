@@ -3,6 +3,8 @@ import io
 import system
 import ./daemon
 import ./follower { Follower }
+import ./output { Logger, Outlets, Output }
+import ./standard_streams { RealStreams, Streams }
 import ./stop_file
 import ./watcher { Watcher }
 
@@ -63,11 +65,22 @@ claim never uses files except [
   io.Folder.remove,
 ]
 
-// Console, Log, Stdout and Stderr wait for their reader, and some die with it. They're left off this
-// list, so that nothing that the watcher calls can reach them.
-fn watch(path: Path, options: Watching) -> u8 uses files, tasks, Clock, Random, Timer {
-  daemon.run(path, options.excess, options.poll)
-  0
+// The real Console, Log, Stdout and Stderr wait for their reader, and some die with it. They're
+// left off this list, so that nothing that the watcher calls can reach them.
+fn watch(path: Path, options: Watching) -> u8
+    uses files, tasks, Clock, Random, Timer, Log.implement, Streams {
+  with Output = Outlets.new(), Log = Logger {} {
+    output.deliver_during(() => {
+      daemon.run(path, options.excess, options.poll) catch e {
+        return report_trouble(match e {
+          io.Error(failure) => failure.unquoted()
+          daemon.CannotWatch(reason) => reason.message
+        })
+      }
+
+      0
+    })
+  }
 }
 
 fn count(path: Path, goal: Goal) -> u8 {
@@ -122,14 +135,15 @@ fn run(command: Command) -> u8 {
   }
 }
 
-fn main() -> u8 {
-  command = cli.read<Command>("enough") catch e { return cli.report(e) }
-  run(command) catch e {
-    message = match e {
-      io.Error(failure) => failure.unquoted()
-      daemon.CannotWatch(reason) => reason.message
-    }
+fn report_trouble(message: Str) -> u8 {
+  io.report(trouble, "enough: {system.unquoted_line(message)}")
+}
 
-    io.report(trouble, "enough: {system.unquoted_line(message)}")
-  }
+fn run_command_line() -> u8 {
+  command = cli.read<Command>("enough") catch e { return cli.report(e) }
+  run(command) catch failure { report_trouble(failure.unquoted()) }
+}
+
+fn main() -> u8 {
+  with Streams = RealStreams {} { run_command_line() }
 }

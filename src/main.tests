@@ -1,20 +1,44 @@
-// These tests run the real main on a simulated machine.
+// These tests run the program on a simulated machine.
 import sim
 import server/scenarios {
   CommandResult, becomes_true, consistently, main_host, read_file, remove_file, run_command,
   set_disk_fault, start_command, wait, write_file,
 }
 import system { FakeDisk, FakeStdout }
+import unix
 import ./model
 import ./mover { Mover }
+import ./readers { FakeStreams }
+import ./standard_streams { Stream }
 
 // The core of these two has four relations and three primes. 77 has the only 11, and without it 14
 // has the only 7.
 const first = "6: 2 3\n10: 2 5\n14: 2 7\n77: 7 11\n"
 const second = "15: 3 5\n24: 2 2 2 3\n6: 3 2\n"
 
+// The simulated machine's streams never stall.
+data SimulatedStreams {}
+
+SimulatedStreams is Streams {
+  fn are_one_place(self) -> Bool { false }
+
+  fn write_some(self, stream: Stream, bytes: [u8]) -> Int {
+    if stream is :output { Stdout.write(bytes) } else { _ = Stderr.write(bytes) }
+    bytes.size
+  }
+}
+
+fn simulated_main() -> u8 {
+  with Streams = SimulatedStreams {} { run_command_line() }
+}
+
 fn with_files(scene: fn()) {
-  scenarios.run(main, autostart: false, files: [("work/a", first), ("work/b", second)], scene)
+  scenarios.run(
+    simulated_main,
+    autostart: false,
+    files: [("work/a", first), ("work/b", second)],
+    scene,
+  )
 }
 
 test "count says whether there's enough" with scenarios {
@@ -32,7 +56,7 @@ fn squares(count: Int) -> Text {
 }
 
 test "an excess of 64 is enough by default, and 63 isn't" with scenarios {
-  scenarios.run(main, autostart: false, files: [("work/a", squares(63))], () => {
+  scenarios.run(simulated_main, autostart: false, files: [("work/a", squares(63))], () => {
     watch = start_command("watch work")
     expect consistently(5s, () => not is_stopped()) and run_command("count work").exit_code == 1
 
@@ -103,11 +127,12 @@ test "watch answers a change at once, without waiting to poll" with scenarios {
   })
 }
 
-test "watch goes on once its reader has gone" with scenarios {
-  with_files(() => {
+test "watch goes on once its reader has gone" with scenarios, Streams = FakeStreams {} {
+  scenarios.run(run_command_line, autostart: false, files: [("work/a", first + second)], () => {
+    Streams.allow(:output)
     watch = start_command("watch work --excess 2")
     wait(2s)
-    watch.close_output()
+    Streams.allow(:output, 0)
     write_file("work/c", "30: 2 3 5\n")
     expect becomes_true(2s, () => is_stopped())
 

@@ -1,6 +1,7 @@
 // Keeps the stop file in step with the relations in a folder.
 import io
 import ./follower { Audit, Follower, Status }
+import ./output { Output }
 import ./stop_file
 
 pub type Watcher { pub readonly needed_excess: Int, follower: Follower, printed: Status? = none }
@@ -81,10 +82,10 @@ pub fn Watcher.update(edit self, folder: io.Folder, audit: Audit) {
 
   if step is :write {
     stop_file.write(folder, status.summary())
-    Console.print("enough: wrote {stop_file.name}")
+    Output.print(:stop_file, "enough: wrote {stop_file.name}")
   } else {
     stop_file.take_back(folder)
-    Console.print("no longer enough: removed {stop_file.name}")
+    Output.print(:stop_file, "no longer enough: removed {stop_file.name}")
   }
 }
 
@@ -92,9 +93,10 @@ fn Watcher.look(edit self, folder: io.Folder, audit: Audit) -> Status {
   status = @follower.catch_up(folder, audit)
 
   // Bad lines alone aren't news. If this output goes to a file in the folder, each line of it is
-  // one.
-  if @printed?.counts != status.counts or @printed?.files != status.files {
-    Console.print(status.summary())
+  // one. But a reader that's behind has to end up with the present counts.
+  is_news = @printed?.counts != status.counts or @printed?.files != status.files
+  if is_news or @printed != status and Output.is_behind_on(:counts) {
+    Output.print(:counts, status.summary())
     @printed = status
   }
 

@@ -3,10 +3,12 @@ import system { FakeDisk, FakeLog, FakeStdout }
 import unix
 import ./model
 import ./mover { Move, Mover }
+import ./readers { Readers }
 
 with Fs, Disk, FileInfo, FileControl = FakeDisk.new(),
   Log = FakeLog.new(),
-  Console = FakeStdout.new()
+  Console = FakeStdout.new(),
+  Output = Readers {}
 
 // These have an excess of 0, and 1 with the fourth.
 const three = "6: 2 3\n10: 2 5\n15: 3 5\n"
@@ -225,6 +227,16 @@ test "a log that's kept in the folder doesn't feed itself" {
   }
 
   expect printed().size == 1
+}
+
+test "a reader that's behind ends up with the present number of bad lines" {
+  work().save("a", three)
+  var watcher = Watcher.new(1)
+  expect not watcher.stops()
+
+  work().open_to_write("a").add("rubbish\n")
+  with Output = Readers { are_behind: true } { expect not watcher.stops() and not watcher.stops() }
+  expect printed()[1..] == ["files=1 rejected=1 relations=3 core=3 primes=3 excess=0"]
 }
 
 test "a subfolder that can't be read doesn't hold up the stop file" {
