@@ -142,6 +142,50 @@ test "watch goes on once its reader has gone" with scenarios, Streams = FakeStre
   })
 }
 
+type Room = Int where 0 <= it <= 100
+type Event = add_square | add_bad_line | remove_all | stall(Stream, after: Room) | read_on(Stream)
+type Events = List<Event> where it.size <= 12
+
+test "the stop file is on time whatever the readers do, and they catch up" (events: Events)
+    with scenarios, Streams = FakeStreams { is_one_place: each(false, true) } {
+  scenarios.run(run_command_line, autostart: false, files: [("work/empty", "")], () => {
+    watch = start_command("watch work --excess 2 --poll 1h")
+    var good = List<Text>(), complaints = List<Text>(), news: Text? = none
+    for at, event in events {
+      was_enough = good.size >= 2
+      name = "work/{at}"
+      match event {
+        :add_square => {
+          write_file(name, model.line_for((at + 2) * (at + 2)))
+          good.push(name)
+        }
+        :add_bad_line => {
+          write_file(name, "12: 2 2 5\n")
+          complaints.push("enough: {name}, line 1: the factors don't multiply to the value")
+        }
+        :remove_all => while good.pop() is some(last) { remove_file(last) }
+        :stall(stream, room) => Streams.allow(stream, room)
+        :read_on(stream) => Streams.allow(stream)
+      }
+
+      wait(2s)
+      expect is_stopped() == (good.size >= 2)
+      if is_stopped() != was_enough {
+        news = if was_enough { "no longer enough: removed STOP" } else { "enough: wrote STOP" }
+      }
+    }
+
+    for stream in Stream.all { Streams.allow(stream) }
+    wait(1s)
+    printed = Streams.lines(:output)
+    expect printed.last_where(line => line.contains("STOP")) == news
+    expect printed.last_where(line => line.starts_with("files="))
+      == run_command("count work").stdout.trim()
+    expect Streams.lines(:error).filter(line => line.contains("factors")) == complaints
+    watch.signal(:kill)
+  })
+}
+
 test "without inotify, watch polls" with scenarios {
   with_files(() => {
     main_host().edit_disk(disk => { disk.max_watches = 0 })

@@ -17,6 +17,9 @@ PROGRAM = os.environ["PROGRAM"]
 STOP = Path("work/STOP")
 BAD_AND_GOOD = "12: 2 2 5\n4: 2 2\n"
 COMPLAINT = "enough: work/a, line 1: the factors don't multiply to the value"
+COUNTS = "files=1 rejected=0 relations=1 core=1 primes=0 excess=1"
+WROTE = "enough: wrote STOP"
+DROPPED = "enough: some messages were dropped, as they weren't being read"
 
 
 def wait_for(condition):
@@ -89,7 +92,7 @@ def test_standard_output_is_a_full_pipe():
         wait_for(STOP.exists)
 
         time.sleep(3)  # The watcher has now taken its last look.
-        last = ["files=1 rejected=0 relations=2 core=2 primes=0 excess=2", "enough: wrote STOP"]
+        last = ["files=1 rejected=0 relations=2 core=2 primes=0 excess=2", WROTE]
         wait_for(lambda: pipe.lines()[-2:] == last)
 
 
@@ -111,6 +114,68 @@ def test_both_streams_are_paused_or_closed():
             assert watcher.poll() is None
             watcher.terminate()
             assert watcher.wait(30) == -signal.SIGTERM
+
+
+def flood(count):
+    """Makes links, and returns the message about each, which has over 800 bytes."""
+    folder = "/".join(["work"] + ["x" * 250] * 3)
+    os.makedirs(folder)
+    links = [f"{folder}/{n}" for n in range(count)]
+    for link in links:
+        os.symlink("nowhere", link)
+    reason = "it's a symbolic link, which isn't followed"
+    return [f"enough: not counting {link}: {reason}" for link in links]
+
+
+def test_a_file_gets_every_line():
+    messages = flood(12_000)
+    put("a", "4: 2 2\n")
+    with open("log", "w") as log, watching(log, log):
+        wait_for(lambda: Path("log").read_text().endswith(f"{WROTE}\n"))
+    assert sorted(Path("log").read_text().splitlines()) == sorted(messages + [COUNTS, WROTE])
+
+
+def test_a_reader_that_keeps_up_gets_every_line_of_a_burst():
+    messages = flood(4000)
+    put("a", "4: 2 2\n")
+    pipe = Stream(*os.pipe())
+    with watching(pipe.end, pipe.end):
+        wait_for(lambda: WROTE in pipe.lines())
+    assert sorted(pipe.lines()) == sorted(messages + [COUNTS, WROTE])
+
+
+def test_a_stalled_reader_gets_whole_lines_and_is_told_of_the_rest():
+    messages = flood(12_000)
+    for stream in Stream(*os.pipe()), Stream(*pty.openpty()):
+        put("a", "4: 2 2\n")
+        STOP.unlink(missing_ok=True)
+        with watching(stream.end, stream.end):
+            wait_for(STOP.exists)
+            wait_for(lambda: WROTE in stream.lines())
+        assert set(stream.lines()) - set(messages) == {DROPPED, COUNTS, WROTE}
+        assert len(stream.received) < 4.2 * 2**20 < len("".join(messages)) / 2
+
+
+def test_the_watcher_gives_up_even_if_it_cannot_say_so():
+    for stream in full_pipe(), closed_pipe():
+        put("a", "4: 2 2\n")
+        with watching(stream.end, stream.end) as watcher:
+            wait_for(STOP.exists)
+            os.rename("work", f"gone{watcher.pid}")
+            assert watcher.wait(30) == 2
+        os.mkdir("work")
+
+
+def test_count_and_core_wait_for_their_reader():
+    put("a", BAD_AND_GOOD)
+    counts = "files=1 rejected=1 relations=1 core=1 primes=0 excess=1"
+    for command, line in ("count", counts), ("core", "4: 2^2"):
+        pipe = full_pipe()
+        run = subprocess.Popen([PROGRAM, command, "work"], stdout=pipe.end, stderr=pipe.end)
+        time.sleep(3)
+        assert run.poll() is None
+        wait_for(lambda: pipe.lines() == [COMPLAINT, line])
+        run.wait(30)
 
 
 top = os.getcwd()
