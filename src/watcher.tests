@@ -103,6 +103,22 @@ test "a link at the stop file's name isn't followed" {
   expect watcher.stops() and work().read_text("a") == three + fourth and Log.lines.is_empty()
 }
 
+const link_warning = "enough: STOP is a link, which workers may not see, and it won't be replaced"
+
+test "a broken link at the stop file's name is warned of once, and left alone" {
+  file_details.make_symlink_below(work(), "STOP", "nowhere")
+  var watcher = Watcher.new(1)
+  watcher.update(work(), :no_files)
+  expect Log.lines == [link_warning]
+
+  work().save("a", "4: 2 2\n")
+  watcher.update(work(), :no_files)
+  expect Log.lines == [link_warning] and file_details.link_target("work/STOP") == "nowhere".bytes
+
+  work().remove("STOP")
+  expect watcher.stops() and stop_file.inspect(work()) == :ours
+}
+
 test "an edit that a quick look misses doesn't stop the workers" {
   work().save("a", three + padding)
   var watcher = Watcher.new(1)
