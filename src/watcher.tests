@@ -103,7 +103,8 @@ test "a link at the stop file's name isn't followed" {
   expect watcher.stops() and work().read_text("a") == three + fourth and Log.lines.is_empty()
 }
 
-const link_warning = "enough: STOP is a link, which workers may not see, and it won't be replaced"
+const link_warning =
+  "enough: STOP is a link, which workers may not see and the watcher won't replace"
 
 test "a broken link at the stop file's name is warned of once, and left alone" {
   file_details.make_symlink_below(work(), "STOP", "nowhere")
@@ -117,6 +118,51 @@ test "a broken link at the stop file's name is warned of once, and left alone" {
 
   work().remove("STOP")
   expect watcher.stops() and stop_file.inspect(work()) == :ours
+}
+
+table Target  | path: Str {
+  missing     | "nowhere"
+  itself      | "STOP"
+  worker_file | "a"
+  folder      | "."
+  marked_file | ".marked"
+}
+
+type Meddling = put_link(Target) | put_file | clear | toggle_enough
+
+test "any link at the stop file's name is warned of once while it stays, and nothing else is" (
+  meddlings: List<Meddling>,
+) {
+  work().save(".marked", "# enough relations to stop: files=1\n")
+  var watcher = Watcher.new(1), is_enough = false, link: Target? = none, has_file = false
+  for meddling in meddlings {
+    had_link = link is not none
+    if meddling is not :toggle_enough {
+      work().remove("STOP")
+      link = none
+      has_file = meddling is :put_file
+    }
+
+    match meddling {
+      :put_link(target) => {
+        file_details.make_symlink_below(work(), "STOP", target.path)
+        link = target
+      }
+      :put_file => work().save("STOP", "stop, please\n")
+      :clear => {}
+      :toggle_enough => is_enough = not is_enough
+    }
+
+    work().save("a", if is_enough { three + fourth } else { three })
+    Log.lines = []
+    watcher.update(work(), :no_files)
+    if link is some(target) {
+      expect file_details.link_target("work/STOP") == target.path.bytes
+      expect Log.lines == if had_link { [] } else { [link_warning] }
+    } else {
+      expect Log.lines.is_empty() and work().exists("STOP") == (is_enough or has_file)
+    }
+  }
 }
 
 test "an edit that a quick look misses doesn't stop the workers" {
