@@ -5,7 +5,6 @@
 - **Does a prime with an even power make a relation useless?** Read word for word, the spec discards `147: 3 7^2` unless another relation has 7 to an odd power. But a square never needs a partner, so we only look at the primes that a relation has to an odd power.
 - **How many is "sufficiently"?** The core has to have `--excess` more relations than primes, which is 64 by default.
 - **What if a file is withdrawn after the stop?** The watcher keeps running, and takes its stop file back if there's no longer enough.
-- **Should a broken link named STOP count as somebody's stop file?** It does, and the watcher says nothing, though a worker's `test -e STOP` never sees it. The watcher could warn of it, or replace it.
 - **Is ten minutes soon enough to notice an edit in the middle of a growing file?** Until then the watcher's counts, and a stop file that's there already, can be wrong. Noticing at once means reading each growing file whole at every look.
 
 ## Rules that must always hold
@@ -14,7 +13,7 @@
 3. If a file is withdrawn, relations found only there stop counting, and no others do.
 4. A wrong or half-written line never counts.
 5. The workers are told to stop only when there's enough, and they are told once there is, whatever becomes of the watcher's output.
-6. The watcher never changes or removes a worker's file, or a stop file that somebody else made.
+6. The watcher never changes or removes a worker's file, or a stop file that somebody else made, even a broken link.
 
 ## Other rules
 - Two lines are the same relation if their values are equal. `core` prints each in one spelling, without its note.
@@ -27,6 +26,7 @@
 - When `watch` ends by itself, it gives its readers two seconds for what's held. A signal ends it at once, and what's held is lost.
 - New relations can lower the excess, if they bring more primes than relations into the core. The stop file is taken back then too.
 - The stop file is the watcher's own if it begins with `# enough relations to stop: `. A folder, a link, an unreadable file or one over 1,024 bytes is somebody else's. One that a person writes in the instant between that check and a removal is lost.
+- A symbolic link named STOP, broken or not, is warned of once, even before there's enough. It's warned of again only after a look has found no link there.
 - The files that count are synced before the stop file is written, so a power cut can't keep the stop file and lose the relations that led to it. That doesn't cover a file that's moved or replaced during the last audit, or later. The next run takes the stop file back if such a file was needed and lost.
 - The watcher saves nothing else, so a new run reads every file again. It leaves the stop file as it is until it has done so, and when it ends.
 - The watcher looks at most once a second, apart from confirming a change to the stop file.

@@ -8,7 +8,7 @@ pub const name = "STOP"
 const mark = "# enough relations to stop: "
 const max_bytes = 1024
 
-pub type Found = missing | ours | foreign
+pub type Found = missing | ours | link | foreign
 pub type Step = leave | write | take_back
 
 pub table next_step(found: Found, is_enough: Bool) -> Step {
@@ -22,6 +22,7 @@ pub fn inspect(folder: io.Folder) -> Found {
   claim before io.Folder.read(_, path, _) { path == "STOP" }
   claim if fails { io.Folder.read failed _ }
   claim (succeeds and result is :missing) == io.Folder.read failed io.Error { reason: :missing, .. }
+  claim (succeeds and result is :link) == io.Folder.read failed io.Error { reason: :link, .. }
   claim if succeeds {
     (result is :ours)
       == (last io.Folder.read returned contents
@@ -31,7 +32,8 @@ pub fn inspect(folder: io.Folder) -> Found {
   contents = folder.read(name, max_bytes) catch failure {
     return match failure.reason {
       :missing => :missing
-      :too_large | :is_folder | :not_file | :link | :denied => :foreign
+      :link => :link
+      :too_large | :is_folder | :not_file | :denied => :foreign
       else => fail failure
     }
   }

@@ -4,7 +4,12 @@ import ./follower { Audit, Follower, Status }
 import ./output { Output }
 import ./stop_file
 
-pub type Watcher { pub readonly needed_excess: Int, follower: Follower, printed: Status? = none }
+pub type Watcher {
+  pub readonly needed_excess: Int,
+  follower: Follower,
+  printed: Status? = none,
+  saw_link: Bool = false,
+}
 
 pub fn Watcher.new(needed_excess: Int) -> Watcher {
   Watcher { needed_excess, follower: Follower.new() }
@@ -103,6 +108,12 @@ fn Watcher.look(edit self, folder: io.Folder, audit: Audit) -> Status {
   status
 }
 
-fn Watcher.next_step(self, folder: io.Folder, status: Status) -> stop_file.Step {
-  stop_file.next_step(stop_file.inspect(folder), status.counts.is_enough(@needed_excess))
+fn Watcher.next_step(edit self, folder: io.Folder, status: Status) -> stop_file.Step {
+  found = stop_file.inspect(folder)
+  if found is :link and not @saw_link {
+    Log.line("enough: STOP is a link, which workers may not see and the watcher won't replace")
+  }
+
+  @saw_link = found is :link
+  stop_file.next_step(found, status.counts.is_enough(@needed_excess))
 }

@@ -17,6 +17,9 @@ const fourth = "30: 2 3 5\n"
 // A quick look at a file that has grown doesn't reach back past this.
 const padding: Text = "#\n".repeat(200)
 
+const link_warning =
+  "enough: STOP is a link, which workers may not see and the watcher won't replace"
+
 fn work() -> io.Folder { io.Folder.open_or_create("work") }
 fn printed() -> List<Text> { Console.out.utf8_lossy().lines().map(line => copy line) }
 
@@ -100,11 +103,9 @@ test "a link at the stop file's name isn't followed" {
   work().save("a", three + fourth)
   file_details.make_symlink_below(work(), "STOP", "a")
   var watcher = Watcher.new(each(1, 2))
-  expect watcher.stops() and work().read_text("a") == three + fourth and Log.lines.is_empty()
+  expect watcher.stops() and work().read_text("a") == three + fourth
+  expect Log.lines == [link_warning]
 }
-
-const link_warning =
-  "enough: STOP is a link, which workers may not see and the watcher won't replace"
 
 test "a broken link at the stop file's name is warned of once, and left alone" {
   file_details.make_symlink_below(work(), "STOP", "nowhere")

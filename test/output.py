@@ -19,6 +19,7 @@ BAD_AND_GOOD = "12: 2 2 5\n4: 2 2\n"
 COMPLAINT = "enough: work/a, line 1: the factors don't multiply to the value"
 COUNTS = "files=1 rejected=0 relations=1 core=1 primes=0 excess=1"
 WROTE = "enough: wrote STOP"
+LINK_WARNING = "enough: STOP is a link, which workers may not see and the watcher won't replace"
 DROPPED = "enough: some messages were dropped, as they weren't being read"
 
 
@@ -114,6 +115,22 @@ def test_both_streams_are_paused_or_closed():
             assert watcher.poll() is None
             watcher.terminate()
             assert watcher.wait(30) == -signal.SIGTERM
+
+
+def test_a_link_named_stop_is_warned_of_once_and_left_alone():
+    for target in "nowhere", "../outside", "/":
+        os.symlink(target, STOP)
+        pipe = Stream(*os.pipe())
+        with watching(pipe.end, pipe.end):
+            wait_for(lambda: LINK_WARNING in pipe.lines())
+            put("a", "4: 2 2\n")
+            wait_for(lambda: COUNTS in pipe.lines())
+            assert os.readlink(STOP) == target
+            STOP.unlink()
+            wait_for(lambda: WROTE in pipe.lines())
+        assert pipe.lines()[1:] == [LINK_WARNING, COUNTS, WROTE] and STOP.is_file()
+        STOP.unlink()
+        os.remove("work/a")
 
 
 def flood(count):
