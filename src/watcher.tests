@@ -1,4 +1,5 @@
 import file_details
+import random
 import system { FakeDisk, FakeLog, FakeStdout }
 import unix
 import ./model
@@ -447,4 +448,108 @@ test "a count after a power cut agrees with the stop file, wherever the files ar
 
   Disk.restart(each(0..4))
   expect work().exists("STOP") and next_run.survey(work()).counts.excess() == needed
+}
+
+fn append_unsynced(name: Str, text: Str) { work().open_to_write(name, durable: false).add(text) }
+
+test "a file with a bad line outlasts a power cut too" {
+  append_unsynced("a", "4: 2 2\n12: 2 2 5\n")
+  var watcher = Watcher.new(1)
+  expect watcher.stops()
+
+  Disk.restart(each(0..10))
+  expect work().exists("STOP") and work().read_text("a") == "4: 2 2\n12: 2 2 5\n"
+}
+
+test "a file that was moved after it was read outlasts a power cut where it is now" {
+  append_unsynced("a", "4: 2 2\n")
+  var watcher = Watcher.new(2)
+  expect not watcher.stops()
+
+  io.make_folders("work/done", durable: false)
+  io.rename("work/a", "work/done/a", durable: false)
+  append_unsynced("b", "9: 3 3\n")
+  expect watcher.stops()
+
+  Disk.restart(each(0..10))
+  expect work().exists("STOP") and work().read_text("done/a") == "4: 2 2\n"
+}
+
+// What a worker or a person may do to a file, or the watcher to the folder, before the last stop.
+type Happening =
+  | add_square
+  | add_bad_lines
+  | add_unfinished_line
+  | rewrite
+  | copy_file
+  | link_file
+  | move_file
+  | move_folder
+  | remove_file
+  | hide_file
+  | look(Audit)
+  | stop_and_take_back
+
+// The squares that the folder has, found without the program's help.
+fn squares_on_disk(last_root: Int) -> List<Int> {
+  names = Fs.files.keys().filter(name => name.starts_with("work/") and not name.contains("/."))
+  lines = names.flat_map(name => Fs.files[name].split('\n').map(line => concat([line, "\n"])))
+  List
+    .filled_by(last_root, n => (n + 1) * (n + 1))
+    .filter(square => lines.has(model.line_for(square).bytes))
+}
+
+test "whatever became of the files, a power cut can't keep the stop file and lose a relation" (
+  history: List<Happening>,
+  seed: u64,
+) {
+  var rng = random.new(seed), root = 1, deep = "work/node/0"
+  var watcher = Watcher.new(1000), folder = work()
+  for at, happening in history {
+    io.make_folders(system.any_path(deep), durable: false)
+    places = ["work", "work/node", deep[..]]
+    file = system.any_path("{places[rng.below(3)]}/{rng.below(2)}.rels")
+    other = system.any_path("{places[rng.below(3)]}/{rng.below(2)}.rels")
+
+    // Only the watcher syncs, and most files have a relation that no other has.
+    root += 1
+    square = model.line_for(root * root)
+    if not io.exists(file) { io.open_to_write(file, durable: false).add(square) }
+    writer = io.open_to_write(file, durable: false)
+    match happening {
+      :add_square => writer.add("\n{square}")
+      :add_bad_lines => writer.add("12: 2 2 5\n".repeat(1 + rng.below(5)))
+      :add_unfinished_line => writer.add("12: 2")
+      :rewrite => {
+        writer.resize(0)
+        writer.add(square)
+      }
+      :copy_file => io.save(other, io.read(file), durable: false)
+      :link_file => if not io.exists(other) { file_details.make_hard_link(file, other) }
+      :move_file => io.rename(file, other, durable: false)
+      :move_folder => {
+        moved = "work/{["", "node/"][rng.below(2)]}{at + 1}"
+        io.rename(system.any_path(deep), system.any_path(moved), durable: false)
+        deep = moved
+      }
+      :remove_file => io.remove(file, durable: false)
+      :hide_file => io.rename(file, "work/.hidden", durable: false)
+      :look(audit) => watcher.update(folder, audit)
+      :stop_and_take_back => for goal in [0, 1000] {
+        watcher.needed_excess = goal
+        expect watcher.stops() == (goal == 0)
+      }
+    }
+
+    if rng.below(3) == 0 { watcher.update(folder, :no_files) }
+  }
+
+  // The goal is set so that the last file meets it, and every relation is needed.
+  append_unsynced("last", model.line_for(1))
+  squares = squares_on_disk(root)
+  watcher.needed_excess = squares.size
+  expect watcher.stops()
+
+  Disk.restart(each(0, 1 + rng.below(1000)))
+  expect work().exists("STOP") and Set.of(squares_on_disk(root)).has_all(Set.of(squares))
 }
