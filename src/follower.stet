@@ -167,6 +167,11 @@ fn Follower.sweep(
 pub fn Follower.sync(self, folder: io.Folder) {
   claim if succeeds { io.Folder.sync_all returned _ } else { io.Folder.sync_all failed _ }
 
+  // No file is left out, whatever state it's in.
+  claim before io.Folder.sync_all(_, paths) {
+    every _, followed in @files { paths.has(followed.name) }
+  }
+
   var paths = Set<Text>()
   for _, followed in @files { paths.extend(paths_down_to(followed.name)) }
   folder.sync_all(paths.keys())
@@ -174,6 +179,8 @@ pub fn Follower.sync(self, folder: io.Folder) {
 
 // For a/b these are "", a and a/b. A file's name is only durable once its folders are.
 fn paths_down_to(name: Str) -> List<Text> {
+  claim result.has(name)
+
   steps = name.split('/').list()
   List.filled_by(steps.size + 1, depth => steps[..depth].join("/"))
 }
@@ -236,6 +243,10 @@ fn Follower.follow(
   claim if succeeds { @files.has(result) }
   claim every id, _ in old @files { @files.has(id) }
   claim if succeeds { is_being_read(result) }
+
+  // The file will be synced by the name that it has now.
+  claim if succeeds { @files[result].name == name }
+  claim before io.Folder.open(_, path) { path == name }
 
   // Only this file's relations can change, and it only loses some if it was rewritten.
   claim every id: FileId {
