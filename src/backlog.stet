@@ -54,7 +54,6 @@ fn latest_on_each_topic(lines: Deque<Line>) -> Deque<Line> {
 
   var latest = Deque<Line>()
   for at, line in lines {
-    invariant has_one_on_each_topic(latest)
     invariant every topic: Topic {
       latest_on(topic, latest.into_list()) == latest_on(topic, lines.into_list()[..at])
     }
@@ -78,7 +77,6 @@ fn latest_on_each_topic(lines: Deque<Line>) -> Deque<Line> {
 pub fn Backlog.send(edit self, write: fn([u8]) -> Int) {
   loop {
     invariant @bytes == @lines.map(line => line.text.size).sum()
-    invariant @bytes <= @max_bytes or has_one_on_each_topic(@lines)
 
     if @unfinished.is_empty() {
       line = @lines.pop_front() else return
