@@ -66,6 +66,73 @@ test "an excess of 64 is enough by default, and 63 isn't" with scenarios {
   })
 }
 
+fn run_on(files: [(Str, [u8])], command: Str, expected: CommandResult) {
+  scenarios.run(simulated_main, autostart: false, files: files, () => {
+    expect run_command(command) == expected
+  })
+}
+
+test "a file with a bad line still counts" with scenarios {
+  run_on([("work/a", "4: 2 2\n12: 2 2 5\n")], "count work --excess 1", CommandResult {
+    stdout: "files=1 rejected=1 relations=1 core=1 primes=0 excess=1\n",
+    stderr: "enough: work/a, line 2: the factors don't multiply to the value\n",
+  })
+}
+
+test "a file in a subfolder counts" with scenarios {
+  stdout = "files=2 rejected=0 relations=2 core=2 primes=0 excess=2\n"
+  run_on(
+    [("work/done/a", "4: 2 2\n"), ("work/b", "9: 3 3\n")],
+    "count work --excess 2",
+    CommandResult { stdout },
+  )
+}
+
+test "an even power dooms nothing" with scenarios {
+  stdout = "files=1 rejected=0 relations=3 core=2 primes=1 excess=1\n"
+  run_on([("work/a", "147: 3 7^2\n3: 3\n22: 2 11\n")], "count work --excess 1", CommandResult {
+    stdout,
+  })
+}
+
+test "count asks for an excess of 64 by default" with scenarios {
+  count = each(63, 64)
+  run_on(
+    [("work/a", List.filled_by(count, n => model.line_for((n + 2) * (n + 2))).join(""))],
+    "count work",
+    CommandResult {
+      exit_code: if count == 64 { 0 } else { 1 },
+      stdout: "files=1 rejected=0 relations={count} core={count} primes=0 excess={count}\n",
+    },
+  )
+}
+
+test "a prime has to be below 2^63, and a line can have 4,096 bytes" with scenarios {
+  lines = [
+    "85070591730234615404675050015203263089: 9223372036854775783^2",
+    "85070591730234616400799229995519050569: 9223372036854775837^2",
+    "4: 2 2 #".pad_end(4096, 'x'),
+    "9: 3 3 #".pad_end(4097, 'x'),
+  ]
+
+  scenarios.run(
+    simulated_main,
+    autostart: false,
+    files: [("work/a", "{lines.join("\n")}\n")],
+    () => {
+      counted = run_command("count work --excess 2")
+      expect counted.stdout == "files=1 rejected=2 relations=2 core=2 primes=0 excess=2\n"
+      expect counted.exit_code == 0 and counted.stderr.contains("long")
+    },
+  )
+}
+
+test "core doesn't read the stop file" with scenarios {
+  run_on([("work/a", "4: 2 2\n6: 2 3\n"), ("work/STOP", "9: 3 3\n")], "core work", CommandResult {
+    stdout: "4: 2^2\n",
+  })
+}
+
 test "core prints each useful relation once" with scenarios {
   with_files(() => {
     expect run_command("core work")
