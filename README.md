@@ -12,6 +12,10 @@
 
 Exit code 2 means trouble, such as a wrong option or something that `count` or `core` couldn't read. If their output can't be written, the code is 101 in place of 0.
 
+`count` and `core` wait for whoever reads their output. `watch` doesn't, so a paused terminal or a full or closed pipe never holds up STOP. It holds the lines for a reader that's behind, and past 4 MiB it drops older ones and says so on standard error. Once the reader is back, it ends up with the present counts and the latest line about STOP.
+
+The watcher leaves alone a STOP that somebody else made. If that's a symbolic link it warns, since workers may not see one.
+
 Here four workers factor random numbers until they're told to stop:
 
     mkdir work
@@ -37,6 +41,8 @@ A line counts once its newline is written, if every factor is prime and they mul
 
 Every file in FOLDER and its subfolders is read, except hidden ones and FOLDER/STOP. To withdraw a file, remove it, move it out, or start its name with a dot. inotify wakes the watcher, which also polls every 10 s for what other machines write to a shared disk.
 
+An edit in the middle of a file that also grows can take about ten minutes to be noticed, however long `--poll` is. Until then the counts, and a STOP that's there already, can be wrong. Such edits are always looked for before STOP is written or taken back.
+
 On four cores, five million relations of 60 digits take 13 s and 2 GB to load. After that, only new lines are verified, and only the relations that they may affect are pruned again.
 
 ## What's proved
@@ -58,13 +64,19 @@ Each proof is about calls that return, so none rules out a panic or running out 
 **The stop file** (src/watcher.stet, src/stop_file.stet, src/main.stet)
 - It's written only if the latest look found the excess that the command line asked for, and so did an audit whose files were then synced. It's removed only if the latest look found less, and the file was last read with the watcher's mark at its start.
 - Before either, the watcher has asked for an audit of every file, and then taken a quick look.
+- The sync is asked for every file that counts, whatever is in it, by its recorded name. Each time a file is read, the name that it was opened by is recorded (src/follower.stet).
 - Each round of the watcher writes it, if all of that round's looks find enough and no stop file. It removes it, if they all find too little and the watcher's own file. The only exception is a round in which a file operation fails.
 - The program changes no file but STOP, which it saves by way of a hidden temporary file.
+
+**The watcher's output** (src/backlog.stet, src/main.stet)
+- Nothing that `watch` calls can reach the ordinary ways to print and log, which wait for their reader. The compiler checks that.
+- The lines that wait for a reader stay within their limit, or are down to one on each topic. None is dropped while there's room, and the latest counts and the latest line about STOP never are.
 
 ## What's only tested
 - Splitting a file into finished lines, reading a line's numbers, and handing each accepted line to the pool.
 - The test of primality. That equal values are one relation depends on it.
 - Finding every file, and noticing that one has grown, or has been renamed, rewritten or made unreadable, whether by a quick look or an audit. The tests compare random changes with a slow model, move files about during a look, and try two disks, times that were put back and a coarse clock.
-- That the rounds keep coming, and on time, that a sync reaches every file that counts, and that the stop file is right after a full disk, a kill or a power cut.
+- That the rounds keep coming, and on time, that a sync reaches the folders above each file, and that the stop file is right after a full disk, a kill or a power cut. The tests cut the power after random writes, moves, copies and removals.
+- That the watcher's own writes never wait, that lines arrive whole and in order, that a reader catches up, and the warnings about dropped lines and a link named STOP.
 - The defaults, and the wording of the counts.
-- The built program, with real workers at once (test/watch.sh), and against a separate model on 200,000 relations (test/large.py). A network disk hasn't been tried.
+- The built program, with real workers at once (test/watch.sh), with stalled and closed pipes and terminals (test/output.py), and against a separate model on 200,000 relations (test/large.py). A network disk hasn't been tried.
