@@ -1,7 +1,7 @@
 # Notes
 
 ## Open questions
-- **Should the watcher sync again while its stop file stands?** It only syncs before writing one. So if the relations are later moved, or copied and their originals removed, a power cut can keep STOP and lose them. We count that as part of rule 7's exception. The next run takes the stop file back.
+None.
 
 ## Rules that must always hold
 1. The core is what pruning all the accepted relations from scratch would give.
@@ -11,12 +11,19 @@
 5. The workers are told to stop only when there's enough, and they are told once there is, whatever becomes of the watcher's output.
 6. The watcher never changes or removes a worker's file, or a stop file that somebody else made, even a broken link.
 7. A power cut can't keep the stop file and lose the relations that led to it. The exception is a file that's moved or replaced during the last audit, or later.
+8. With `--poly`, a line counts only if it's true of this job's polynomials, on both sides.
+9. With `--poly`, the core is what pruning by ideals from scratch would give. Different ideals are never partners, even if they have the same prime.
+10. With `--poly`, a pair counts once, however it's spelled or copied, and only while some file has it.
 
 ## Other rules
-- A line is verified against itself. The number that's being factored isn't known, so a sound line from another job counts.
+- Without `--poly`, a line is verified against itself. The number that's being factored isn't known, so a sound line from another job counts.
 - Only the primes that a relation has to an odd power need partners. An even power dooms nothing, so `147: 3 7^2` only needs another relation with 3.
-- Two lines are the same relation if their values are equal. `core` prints each in one spelling, without its note.
+- Two lines are the same relation if their values are equal, or with `--poly` their pairs. `core` prints each in one spelling, without its note.
 - A square has no odd primes, so it's always in the core. Zero is rejected.
+- In the polynomials' file, spaces around a key or a value don't matter, and a key's case does. A value may have a sign, and its leading zeros count toward the 1,000 digits. `c9` isn't a key, so its line is ignored.
+- The polynomials are read before the folder is touched, and a later change to their file does nothing until the next run. If that file is in the folder, it's also read as a worker's, and its lines are rejected.
+- In a sieve's line, a and b may have a plus sign, and any number may have leading zeros. A prime has no sign, and a list has no empty item. Spaces before and after the whole line don't matter.
+- `core` prints a complete line even if that's over 4,096 bytes, and so too long to be read back.
 - A file that's cut, replaced or rewritten is withdrawn and read afresh. That includes an edit in the middle of a file that also grows, within README.md's ten minutes.
 - A file that's renamed or moved within the folder keeps counting, even if that happens during a look. Only one that's moved again and again, within moments, can be left out of a look.
 - A file that can't be read is withdrawn until it can be. Symbolic links, pipes and devices aren't read. Each is reported once.
@@ -26,7 +33,7 @@
 - The stop file is taken back whenever there's no longer enough. That can follow a withdrawal, or new relations that bring more primes than relations into the core.
 - The stop file is the watcher's own if it begins with `# enough relations to stop: `. A folder, a link, an unreadable file or one over 1,024 bytes is somebody else's. One that a person writes in the instant between that check and a removal is lost.
 - A symbolic link named STOP, broken or not, is warned of once, even before there's enough. It's warned of again only after a look has found no link there.
-- The files that count are synced before the stop file is written. If one that rule 7 excepts was needed and lost, the next run takes the stop file back.
+- The files that count are synced before the stop file is written, and not again while it stands. If one that rule 7 excepts was needed and lost, the next run takes the stop file back.
 - The watcher saves nothing else, so a new run reads every file again. It leaves the stop file as it is until it has done so, and when it ends.
 - The watcher looks at most once a second, apart from confirming a change to the stop file.
 - If a look or a change to the stop file fails, the watcher says so and tries again. It exits with 2 if its folder is removed or replaced, or if another watcher holds the folder's flock.
