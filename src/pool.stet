@@ -1,6 +1,7 @@
 // The accepted relations, each once, with the files that they were found in.
 part proofs/pool
 
+import ./ideals { Ideal }
 import ./pruning { Matrix }
 import ./relations { Relation, has_odd_power }
 
@@ -10,7 +11,7 @@ pub data FileId { device: Int, inode: Int }
 pub data Counts {
   relations: Int,  // distinct ones, useful or not
   core_relations: Int,
-  core_primes: Int,
+  core_primes: Int,  // counted as ideals
 }
 
 pub fn Counts.excess(self) -> Int { @core_relations - @core_primes }
@@ -19,8 +20,8 @@ pub fn Counts.is_enough(self, needed_excess: Int) -> Bool { @excess() >= needed_
 // A withdrawn relation keeps its row, which is absent until the relation is found again.
 pub type Pool {
   matrix: Matrix,
-  texts: Set<Text> = Set(),  // a relation's position is its row
-  primes: Set<Int> = Set(),  // a prime's position is its column
+  texts: Set<Text> = Set(),    // a relation's position is its row
+  ideals: Set<Ideal> = Set(),  // an ideal's position is its column
   rows_in: Map<FileId, Set<Size>> = Map(),
   holders: List<Int> = [],  // for each row, how many files have it
   held_rows: Int = 0,
@@ -35,17 +36,17 @@ pub type Pool {
   // A relation takes part in pruning exactly while some file has it.
   claim every row in 0..@holders.size { @matrix.is_present(row) == (holders_of(@rows_in, row) > 0) }
 
-  // A row's columns are just the primes that its relation has to an odd power, with the sign.
-  claim are_columns_right(@matrix, @texts.keys(), @primes.keys())
+  // A row's columns are just the ideals that its relation has to an odd power.
+  claim are_columns_right(@matrix, @texts.keys(), @ideals.keys())
 
-spec fn are_columns_right(matrix: Matrix, texts: [Text], primes: [Int]) -> Bool {
+spec fn are_columns_right(matrix: Matrix, texts: [Text], ideals: [Ideal]) -> Bool {
   every row in 0..texts.size {
     (every column: Int {
       matrix.has(row, column)
-        == (0 <= column < primes.size and has_odd_power(texts[row], primes[column]))
+        == (0 <= column < ideals.size and has_odd_power(texts[row], ideals[column]))
     })
-      and every prime: Int {
-        if has_odd_power(texts[row], prime) { primes.has(prime) }
+      and every ideal: Ideal {
+        if has_odd_power(texts[row], ideal) { ideals.has(ideal) }
       }
   }
 }
@@ -59,13 +60,13 @@ pub spec fn Pool.has(self, file: FileId, text: Text) -> Bool {
 }
 
 // The spec's rule in its own terms, where the matrix has it in rows and columns. A relation is
-// useless if it has a prime to an odd power, and no other relation that's left does.
+// useless if it has an ideal to an odd power, and no other relation that's left does.
 spec fn is_useless(texts: [Text], left: [Bool], r: Int) -> Bool {
   require left.size == texts.size, 0 <= r < texts.size
 
-  left[r] and any prime: Int {
-    has_odd_power(texts[r], prime) and every other in 0..texts.size {
-      not (other != r and left[other] and has_odd_power(texts[other], prime))
+  left[r] and any ideal: Ideal {
+    has_odd_power(texts[r], ideal) and every other in 0..texts.size {
+      not (other != r and left[other] and has_odd_power(texts[other], ideal))
     }
   }
 }
@@ -93,14 +94,14 @@ pub spec fn Pool.useful_texts(self) -> [Text] {
     .map(row => @texts.keys()[row])
 }
 
-spec fn Pool.is_core_prime(self, prime: Int) -> Bool {
-  any row, text in @texts.keys() { @useful().get(row) == true and has_odd_power(text, prime) }
+spec fn Pool.is_core_ideal(self, ideal: Ideal) -> Bool {
+  any row, text in @texts.keys() { @useful().get(row) == true and has_odd_power(text, ideal) }
 }
 
 pub spec fn Pool.has_counts(self, counts: Counts) -> Bool {
   counts.relations == @held().count(is_held => is_held)
     and counts.core_relations == @useful().count(is_useful => is_useful)
-    and counts.core_primes == @primes.keys().count(prime => @is_core_prime(prime))
+    and counts.core_primes == @ideals.keys().count(ideal => @is_core_ideal(ideal))
 }
 
 pub fn Pool.new() -> Pool { Pool { matrix: Matrix.new() } }
@@ -146,7 +147,7 @@ pub fn Pool.withdraw(edit self, file: FileId) {
 
     invariant every r in 0..@holders.size { @matrix.is_present(r) == (@holders[r] > 0) }
     invariant @held_rows == @holders.count(count => count > 0)
-    invariant are_columns_right(@matrix, @texts.keys(), @primes.keys())
+    invariant are_columns_right(@matrix, @texts.keys(), @ideals.keys())
 
     @holders[row] -= 1
     if @holders[row] == 0 {
@@ -166,7 +167,7 @@ pub fn Pool.counts(edit self) -> Counts {
 
   @matrix.settle()
   proof useful_rows_are_useful(self)
-  proof primes_are_counted(self)
+  proof ideals_are_counted(self)
   Counts {
     relations: @held_rows,
     core_relations: @matrix.kept_rows,
@@ -206,28 +207,28 @@ fn Pool.define(edit self, take relation: Relation) -> Size {
       == if text == (old relation).text { some(result) } else { (old @texts).position(text) }
   }
 
-  columns = columns_of(edit @primes, relation.odd_primes)
+  columns = columns_of(edit @ideals, relation.odd_ideals)
   @texts.add(relation.text)
   @holders.push(0)
   @matrix.define(columns)
 }
 
-// Returns each prime's column, and gives a new prime the next one.
-fn columns_of(edit known: Set<Int>, primes: [Int]) -> List<u32> {
+// Returns each ideal's column, and gives a new ideal the next one.
+fn columns_of(edit known: Set<Ideal>, ideals: [Ideal]) -> List<u32> {
   claim (old known).keys().is_prefix_of(known.keys())
-  claim result.size == primes.size
-  claim every i in 0..primes.size { known.position(primes[i]) == Int(result[i]) }
+  claim result.size == ideals.size
+  claim every i in 0..ideals.size { known.position(ideals[i]) == Int(result[i]) }
 
   var columns = List<u32>()
-  columns.reserve(primes.size)
-  for at, prime in primes {
+  columns.reserve(ideals.size)
+  for at, ideal in ideals {
     invariant (old known).keys().is_prefix_of(known.keys()) and columns.size == at
 
-    if known.position(prime) is some(column) {
+    if known.position(ideal) is some(column) {
       columns.push(u32(column))
     } else {
       columns.push(u32(known.size))
-      known.add(prime)
+      known.add(ideal)
     }
   }
 

@@ -2,6 +2,7 @@
 part proofs/relations
 
 import big
+import ./ideals { Ideal }
 import ./primes
 import ./pruning { has_no_repeats }
 
@@ -21,10 +22,10 @@ pub table Flaw  | message: LogLine {
 // Only `read_line` makes one, so every Relation has been verified.
 pub type Relation {
   pub readonly text: Text,  // the same for every way of writing the relation
-  pub readonly odd_primes: List<Int>,
+  pub readonly odd_ideals: List<Ideal>,
 }
-  claim has_no_repeats(@odd_primes)
-  claim every prime: Int { @odd_primes.has(prime) == has_odd_power(@text, prime) }
+  claim has_no_repeats(@odd_ideals)
+  claim every ideal: Ideal { @odd_ideals.has(ideal) == has_odd_power(@text, ideal) }
 
 pub type Line = blank | accepted(Relation) | rejected(Flaw)
 
@@ -48,6 +49,15 @@ spec fn power_of(factors: [Factor], prime: Int) -> Int {
 
 spec fn are_primes(factors: [Factor]) -> Bool {
   every factor in factors { primes.is_prime(factor.prime) }
+}
+
+spec fn is_odd_in(value: big.Integer, factors: [Factor], ideal: Ideal) -> Bool {
+  ideal.is_rational()
+    and if ideal.prime == sign {
+      value.value() < 0
+    } else {
+      power_of(factors, ideal.prime) % 2 == 1
+    }
 }
 
 spec fn spelled(value: big.Integer, factors: [Factor]) -> [u8] {
@@ -74,14 +84,15 @@ spec fn power_in(text: [u8], prime: Int) -> Int {
   })
 }
 
-pub spec fn has_odd_power(text: [u8], prime: Int) -> Bool {
+pub spec fn has_odd_power(text: [u8], ideal: Ideal) -> Bool {
   opaque
 
-  if prime == sign {
-    value_in(text) is some(value) and value < 0
-  } else {
-    power_in(text, prime) % 2 == 1
-  }
+  ideal.is_rational()
+    and if ideal.prime == sign {
+      value_in(text) is some(value) and value < 0
+    } else {
+      power_in(text, ideal.prime) % 2 == 1
+    }
 }
 
 pub fn read_line(line: [u8]) -> Line {
@@ -108,9 +119,8 @@ fn Relation.new(value: big.Integer, take written: List<Factor>) -> Relation {
   }
 
   claim if succeeds {
-    every prime: Int {
-      result.odd_primes.has(prime)
-        == if prime == sign { value.value() < 0 } else { power_of(old written, prime) % 2 == 1 }
+    every ideal: Ideal {
+      result.odd_ideals.has(ideal) == is_odd_in(value, old written, ideal)
     }
   }
 
@@ -118,7 +128,7 @@ fn Relation.new(value: big.Integer, take written: List<Factor>) -> Relation {
   proof same_powers_have_same_primes(factors, old written)
   verify(value, factors)
   proof spelling_reads_back(value, factors)
-  Relation { text: spelling(value, factors), odd_primes: odd_primes(value, factors) }
+  Relation { text: spelling(value, factors), odd_ideals: odd_ideals(value, factors) }
 }
 
 // So a relation that's repeated with its factors in another order, or grouped otherwise, is a copy.
@@ -209,20 +219,17 @@ fn spelling(value: big.Integer, factors: [Factor]) -> Text {
   text
 }
 
-fn odd_primes(value: big.Integer, factors: [Factor]) -> List<Int> {
+fn odd_ideals(value: big.Integer, factors: [Factor]) -> List<Ideal> {
   proved require are_ascending(factors)
   claim has_no_repeats(result)
-  claim every prime: Int {
-    result.has(prime)
-      == if prime == sign { value.value() < 0 } else { power_of(factors, prime) % 2 == 1 }
-  }
+  claim every ideal: Ideal { result.has(ideal) == is_odd_in(value, factors, ideal) }
 
-  var odd = List<Int>()
+  var odd = List<Ideal>()
   for factor in factors {
-    if factor.power % 2 == 1 { odd.push(factor.prime) }
+    if factor.power % 2 == 1 { odd.push(ideals.rational(factor.prime)) }
   }
 
   proof top_limb_counts(value.magnitude.limbs)
-  if value.negative { odd.push(sign) }
+  if value.negative { odd.push(ideals.rational(sign)) }
   odd
 }

@@ -3,10 +3,13 @@ fn accepted(line: Str) -> Relation {
   relation
 }
 
+fn rational(numbers: [Int]) -> List<Ideal> { numbers.map(prime => ideals.rational(prime)) }
+
 test "only odd powers are kept, and the sign is one more prime" {
-  expect accepted("360: 2 2 2 3 3 5") == Relation { text: "360: 2^3 3^2 5", odd_primes: [2, 5] }
-  expect accepted("-12: 2^2 3").odd_primes == [3, sign]
-  expect accepted("36: 2^2 3^2").odd_primes == [] and accepted("1:").odd_primes == []
+  expect accepted("360: 2 2 2 3 3 5")
+    == Relation { text: "360: 2^3 3^2 5", odd_ideals: rational([2, 5]) }
+  expect accepted("-12: 2^2 3").odd_ideals == rational([3, sign])
+  expect accepted("36: 2^2 3^2").odd_ideals == [] and accepted("1:").odd_ideals == []
 }
 
 test "every way of writing a relation gives the same one" {
@@ -15,12 +18,12 @@ test "every way of writing a relation gives the same one" {
 }
 
 test "a value can be far larger than a machine word" {
-  expect accepted("1606938044258990275541962092341162602522202993782792835301376: 2^200").odd_primes
+  expect accepted("1606938044258990275541962092341162602522202993782792835301376: 2^200").odd_ideals
     == []
   expect accepted(
     "340282366920938463463374607431768211455: 3 5 17 257 641 65537 274177 6700417"
       + " 67280421310721"
-  ).odd_primes.size == 9
+  ).odd_ideals.size == 9
 }
 
 test "blank lines and comments are passed over" {
@@ -58,7 +61,7 @@ test "a line can be as long as the limit, and no longer" {
 
 test "the highest power that fits in a line is accepted" {
   line = "{big.Integer.from_int(2).pow(13_576)}: 2^13576"
-  expect line.size == 4096 and accepted(line) == Relation { text: line, odd_primes: [] }
+  expect line.size == 4096 and accepted(line) == Relation { text: line, odd_ideals: [] }
 }
 
 test "a number's factors are accepted, and nothing cut short of them is" (number: u16) {
@@ -75,7 +78,8 @@ test "a number's factors are accepted, and nothing cut short of them is" (number
   }
 
   relation = accepted(line)
-  expect relation.odd_primes == odd.keys().sorted() and accepted(relation.text) == relation
+  expect relation.odd_ideals == rational(odd.keys().sorted())
+    and accepted(relation.text) == relation
   for size in 1..line.size { expect read_line(line[..size]) is :rejected(_) }
 }
 

@@ -6,12 +6,12 @@ proof fn the_same_are_useless(pool: Pool, left: [Bool], r: Int) {
   claim pool.matrix.is_useless(left, r) == is_useless(pool.texts.keys(), left, r)
 
   texts = pool.texts.keys()
-  primes = pool.primes.keys()
+  ideals = pool.ideals.keys()
 
   prove is_useless(texts, left, r)
-    == (left[r] and any c in 0..primes.size {
-      has_odd_power(texts[r], primes[c]) and every other in 0..texts.size {
-        not (other != r and left[other] and has_odd_power(texts[other], primes[c]))
+    == (left[r] and any c in 0..ideals.size {
+      has_odd_power(texts[r], ideals[c]) and every other in 0..texts.size {
+        not (other != r and left[other] and has_odd_power(texts[other], ideals[c]))
       }
     })
 }
@@ -39,10 +39,10 @@ proof fn useful_rows_are_useful(pool: Pool) {
   the_same_are_pruned(pool, pool.held())
 }
 
-proof fn primes_are_counted(pool: Pool) {
-  claim pool.matrix.fits_in(pool.primes.size)
-  claim range_list(0, pool.primes.size).count(c => pool.matrix.is_core_column(c))
-    == pool.primes.keys().count(prime => pool.is_core_prime(prime))
+proof fn ideals_are_counted(pool: Pool) {
+  claim pool.matrix.fits_in(pool.ideals.size)
+  claim range_list(0, pool.ideals.size).count(c => pool.matrix.is_core_column(c))
+    == pool.ideals.keys().count(ideal => pool.is_core_ideal(ideal))
 
   useful_rows_are_useful(pool)
 }
