@@ -60,7 +60,7 @@ fn pow_mod(base: u64, exponent: u64, modulus: u64) -> u64 {
   power
 }
 
-fn mul_mod(a: u64, b: u64, modulus: u64) -> u64 {
+pub fn mul_mod(a: u64, b: u64, modulus: u64) -> u64 {
   (_, remainder) = a.mul_high(b).div_wide(a *% b, modulus)
   remainder
 }
