@@ -12,11 +12,14 @@ pub const max_line_bytes = 4096
 // Minus one counts as a prime, since a square has to be positive.
 pub const sign = -1
 
-pub table Flaw  | message: LogLine {
-  too_long      | "the line is too long"
-  malformed     | "expected VALUE: PRIME PRIME^POWER ..."
-  not_prime     | "a factor isn't a prime below 2^63"
-  wrong_product | "the factors don't multiply to the value"
+pub table Flaw   | message: LogLine {
+  too_long       | "the line is too long"
+  malformed      | "expected VALUE: PRIME PRIME^POWER ..."
+  not_prime      | "a factor isn't a prime below 2^63"
+  wrong_product  | "the factors don't multiply to the value"
+  zero_value     | "a value of the pair is 0"
+  not_a_divisor  | "a listed prime doesn't divide its side's value"
+  unlisted_prime | "a prime above 1,000 isn't listed"
 }
 
 // Only `read_line` makes one, so every Relation has been verified.
