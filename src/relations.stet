@@ -1,8 +1,10 @@
 // Reads and verifies a line such as `-360: 2^3 3 3 5  # a worker's note`.
-part proofs/relations
+part sieve_lines, proofs/relations
 
 import big
+import ./factoring
 import ./ideals { Ideal }
+import ./polynomials { Polynomials, evaluate }
 import ./primes
 import ./pruning { has_no_repeats }
 
@@ -17,6 +19,8 @@ pub table Flaw   | message: LogLine {
   malformed      | "expected VALUE: PRIME PRIME^POWER ..."
   not_prime      | "a factor isn't a prime below 2^63"
   wrong_product  | "the factors don't multiply to the value"
+  not_sieve_line | "expected A,B:PRIME,PRIME...:PRIME,PRIME... with the primes in hexadecimal"
+  bad_pair       | "a and b have to be decimal, coprime and below 2^63 in size, with b positive"
   zero_value     | "a value of the pair is 0"
   not_a_divisor  | "a listed prime doesn't divide its side's value"
   unlisted_prime | "a prime above 1,000 isn't listed"
@@ -90,6 +94,7 @@ spec fn power_in(text: [u8], prime: Int) -> Int {
 pub spec fn has_odd_power(text: [u8], ideal: Ideal) -> Bool {
   opaque
 
+  if text.has(',') { return is_odd_in_sieve_text(text, ideal) }
   ideal.is_rational()
     and if ideal.prime == sign {
       value_in(text) is some(value) and value < 0
@@ -98,12 +103,18 @@ pub spec fn has_odd_power(text: [u8], ideal: Ideal) -> Bool {
     }
 }
 
-pub fn read_line(line: [u8]) -> Line {
+// With a job's polynomials, only a siever's line is accepted.
+pub fn read_line(line: [u8], job: Polynomials? = none) -> Line {
   if line.size > max_line_bytes { return :rejected(:too_long) }
   (record, _note) = line.cut('#')
   if record.trim().is_empty() { return :blank }
 
-  Line.accepted(read_relation(record)) catch flaw { :rejected(flaw) }
+  Line.accepted(match job {
+    none => read_relation(record)
+    some(known) => read_sieve_relation(record, known)
+  }) catch flaw {
+    :rejected(flaw)
+  }
 }
 
 fn read_relation(record: [u8]) -> Relation {

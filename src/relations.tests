@@ -1,5 +1,7 @@
-fn accepted(line: Str) -> Relation {
-  :accepted(relation) = read_line(line) else panic("{line} wasn't accepted")
+import ./jobs
+
+fn accepted(line: Str, job: Polynomials? = none) -> Relation {
+  :accepted(relation) = read_line(line, job) else panic("{line} wasn't accepted")
   relation
 }
 
@@ -88,5 +90,102 @@ test "a damaged line is refused, or is still the same relation" (position: u8, b
   line[1 + Int(position) % (line.size - 1)] = byte
   if read_line(line) is :accepted(relation) {
     expect relation.text == "-1048583000: 2^3 5^3 1048583"
+  }
+}
+
+fn small_job() -> Polynomials {
+  polynomials.parse(jobs.small) catch _ { panic("it's sound") }
+}
+
+test "a siever's line is completed, and has an ideal for each odd power" {
+  expect accepted("-124,1::93343", small_job()) == Relation {
+    text: "-124,1:7,2f:13,93343",
+    odd_ideals: rational([7, 47])
+      + [Ideal { prime: 19, root: 9 }, Ideal { prime: 602_947, root: 602_823 }],
+  }
+
+  // Both values are negative, which doesn't count.
+  expect accepted("-13,2::", small_job())
+    == Relation { text: "-13,2:2,2,2f:2,2,3b,3b", odd_ideals: rational([47]) }
+  expect accepted("41,1::649df", small_job()).text == "41,1::649df"
+}
+
+test "every way of writing a pair gives the same relation" {
+  zeros = "0".repeat(40)
+  line = each(
+    "26,1::3FB",
+    "+26,+01:1D,1d:3fb,67,3fB",
+    " \t26,1:1d:67,3fb \r",
+    "26,1:1d:3fb# 27,1::",
+    "{zeros}26,{zeros}1:{zeros}1d:{zeros}3fb",
+  )
+
+  expect accepted(line, small_job()) == accepted("26,1:1d:67,3fb", small_job())
+  expect accepted("-0,1::", small_job()) == accepted("0,1:3:5", small_job())
+}
+
+test "each flaw of a siever's line is named" {
+  job = small_job()
+  for line in [
+    "4: 2 2",
+    "26,1:1d",
+    "26,1:1d:3fb:",
+    "26:1d:3fb",
+    "26,1,1:1d:3fb",
+    "26,1: 1d:3fb",
+    "26,1:1d:67, 3fb",
+    "26,1:1d:67,,3fb",
+    "26,1:1d,:3fb",
+    "26,1:,:3fb",
+    "26,1:1d:0x3fb",
+    "26,1:+1d:3fb",
+    "26,1:-1d:3fb",
+    "26,1:1d^1:3fb",
+  ] {
+    expect read_line(line, job) == :rejected(:not_sieve_line)
+  }
+
+  for pair in ["52,2", "0,2", "0,0", "1,0", "-26,-1", "1a,1", "26, 1", "26 ,1", ",1", "26,"] {
+    expect read_line("{pair}:1d:3fb", job) == :rejected(:bad_pair)
+  }
+
+  for list in ["199fd", "1,3fb", "0,3fb", "3fb,800000000000001d"] {
+    expect read_line("26,1:1d:{list}", job) == :rejected(:not_prime)
+  }
+
+  expect read_line("81,2::", job) == :rejected(:zero_value)
+  expect read_line("26,1:67,3fb:1d", job) == :rejected(:not_a_divisor)
+  expect read_line("26,1:1d:67,3fb,b", job) == :rejected(:not_a_divisor)
+  expect read_line("26,1:1d:67", job) == :rejected(:unlisted_prime)
+  expect read_line("26,1::3fb".pad_end(4097), job) == :rejected(:too_long)
+  expect read_line(" # 26,1::3fb", job) == :blank
+}
+
+test "a pair and its primes can be as large as 2^63 allows" {
+  // Its values are a and a² + 2b².
+  job = polynomials.parse("n: 2\nY1: 1\nc2: 1\nc0: 2")
+  line = "-9223372036854775783,9223372036854775804:7fffffffffffffe7:"
+    + "3,11,16d3,115a9ddaf11789,26ee59d32cc86c1"
+  expect accepted(line, job).text == line
+  for pair in ["9223372036854775808,1", "-9223372036854775808,1", "1,9223372036854775808"] {
+    expect read_line("{pair}::", job) == :rejected(:bad_pair)
+  }
+}
+
+test "an algebraic value of 0 is refused" {
+  job = polynomials.parse("n: 3\nY1: 1\nY0: -2\nc2: 1\nc0: -1")
+  expect read_line("1,1::", job) == :rejected(:zero_value)
+}
+
+test "a siever's line that's damaged or cut short is refused, or is still the same relation" {
+  job = polynomials.parse(jobs.large)
+  whole = "3003,445:601c8155,6f7def7,9d9:37c1a989,55faecff133,c0b480d5"
+  for size in 1..whole.size { expect read_line(whole[..size], job) is :rejected(_) }
+  for position in 0..whole.size {
+    for byte in 0..256 {
+      var line = copy whole.bytes
+      line[position] = u8(byte)
+      if read_line(line, job) is :accepted(relation) { expect relation == accepted(whole, job) }
+    }
   }
 }
