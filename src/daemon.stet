@@ -4,6 +4,7 @@ import io
 import system
 import tasks
 import ./follower { Audit }
+import ./polynomials { Polynomials }
 import ./watcher { Watcher }
 
 // Busy workers write all the time, so their lines are gathered for this long.
@@ -12,14 +13,14 @@ const audit_interval = 10m
 
 pub data CannotWatch { message: Text }
 
-pub fn run(path: Path, needed_excess: Int, poll: Duration) {
+pub fn run(path: Path, needed_excess: Int, poll: Duration, take job: Polynomials?) {
   folder = io.Folder.open_to_edit(path)
   _lock = folder.lock(0s) catch io.Error { reason: :busy, .. } {
     fail CannotWatch { message: "another watcher is following {folder.name}" }
   }
 
   // The watch starts before the first look, so that no change falls between them.
-  var changes = start_watch(path), watcher = Watcher.new(needed_excess)
+  var changes = start_watch(path), watcher = Watcher.new(needed_excess, job)
   var next_audit = Clock.monotonic() + audit_interval, last_failure: io.Error? = none
   loop {
     var audit = Audit.no_files

@@ -3,6 +3,7 @@
 import file_details
 import io
 import system { FileTime }
+import ./polynomials { Polynomials }
 import ./pool { Counts, FileId, Pool }
 import ./stop_file
 import ./tail { Tail }
@@ -37,6 +38,7 @@ pub fn Status.summary(self) -> Text {
 }
 
 pub type Follower {
+  pub readonly job: Polynomials?,
   pool: Pool,
   files: Map<FileId, Followed> = Map(),
   pub readonly problems: Set<Text> = Set(),  // what couldn't be read at the last look
@@ -51,7 +53,9 @@ pub type Follower {
 pub spec fn Follower.has_counts(self, counts: Counts) -> Bool { @pool.has_counts(counts) }
 pub spec fn Follower.useful_texts(self) -> [Text] { @pool.useful_texts() }
 
-pub fn Follower.new() -> Follower { Follower { pool: Pool.new() } }
+pub fn Follower.new(take job: Polynomials? = none) -> Follower {
+  Follower { job, pool: Pool.new() }
+}
 
 // Reads what's new, and withdraws each file that has gone or can't be read.
 pub fn Follower.catch_up(edit self, folder: io.Folder, audit: Audit) -> Status {
@@ -275,7 +279,7 @@ fn Follower.follow(
   followed.version = version
   followed.name = name
 
-  followed.read_new_lines(file, version.size, id, edit @pool)
+  followed.read_new_lines(file, version.size, @job, id, edit @pool)
   id
 }
 
@@ -285,14 +289,21 @@ spec fn is_being_read(id: FileId) -> Bool {
     and id.inode == metadata.inode
 }
 
-fn Followed.read_new_lines(edit self, file: io.File, size: Int, id: FileId, edit pool: Pool) {
+fn Followed.read_new_lines(
+  edit self,
+  file: io.File,
+  size: Int,
+  job: Polynomials?,
+  id: FileId,
+  edit pool: Pool,
+) {
   claim every other: FileId {
     every text: Text {
       pool.has(other, text) == (old pool).has(other, text) or other == id and pool.has(id, text)
     }
   }
 
-  @tail.read_to(file, size, (number, take line) => match take line {
+  @tail.read_to(file, size, job, (number, take line) => match take line {
     :blank => {}
     :accepted(relation) => pool.add(id, relation)
     :rejected(flaw) => {

@@ -4,6 +4,7 @@ import system
 import ./daemon
 import ./follower { Follower }
 import ./output { Logger, Outlets, Output }
+import ./polynomials { Polynomials }
 import ./standard_streams { RealStreams, Streams }
 import ./stop_file
 import ./watcher { Watcher }
@@ -12,23 +13,36 @@ import ./watcher { Watcher }
 type Command =
   | watch(folder: cli.File, Watching)  // keep FOLDER/STOP in step with the relations
   | count(folder: cli.File, Goal)  // print the counts, and exit with 0 if there's enough, or else 1
-  | core(folder: cli.File)  // print the useful relations
+  | core(folder: cli.File, Listing)  // print the useful relations
 
 data Watching {
   excess: Excess = default_excess,  // how many more relations than primes the core needs
-  poll: Poll = 10s,                 // how often to look for changes that inotify doesn't report
+  poll: Poll = 10s,  // how often to look for changes that inotify doesn't report
+  poly: cli.File? = none,  // read a number field siever's lines, for the polynomials in FILE
 }
 
 data Goal {
   excess: Excess = default_excess,  // how many more relations than primes the core needs
+  poly: cli.File? = none,  // read a number field siever's lines, for the polynomials in FILE
+}
+
+data Listing {
+  poly: cli.File? = none,  // read a number field siever's lines, for the polynomials in FILE
 }
 
 Command is cli.Cli
-Watching is cli.Cli { excess as "--excess N", poll as "--poll DURATION" }
-Goal is cli.Cli { excess as "--excess N" }
+
+Watching is cli.Cli {
+  excess as "--excess N", poll as "--poll DURATION", poly as "--poly FILE"
+}
+
+Goal is cli.Cli { excess as "--excess N", poly as "--poly FILE" }
+Listing is cli.Cli { poly as "--poly FILE" }
 
 type Excess = Int where it >= 1
 type Poll = Duration where it >= 1s
+
+data BadPolynomials { message: Text }
 
 const default_excess = 64
 const not_enough: u8 = 1
@@ -71,10 +85,11 @@ fn watch(path: Path, options: Watching) -> u8
     uses files, tasks, Clock, Random, Timer, Log.implement, Streams {
   with Output = Outlets.new(), Log = Logger {} {
     output.deliver_during(() => {
-      daemon.run(path, options.excess, options.poll) catch e {
+      daemon.run(path, options.excess, options.poll, load_job(options.poly)) catch e {
         return report_trouble(match e {
           io.Error(failure) => failure.unquoted()
           daemon.CannotWatch(reason) => reason.message
+          BadPolynomials(reason) => reason.message
         })
       }
 
@@ -100,14 +115,14 @@ fn count(path: Path, goal: Goal) -> u8 {
       }
   }
 
-  var follower = Follower.new()
+  var follower = Follower.new(load_job(goal.poly))
   status = follower.survey(io.Folder.open_to_read(path))
   Console.print(status.summary())
   if not follower.problems.is_empty() { return trouble }
   if status.counts.is_enough(goal.excess) { 0 } else { not_enough }
 }
 
-fn print_core(path: Path) -> u8 {
+fn print_core(path: Path, options: Listing) -> u8 {
   claim if succeeds {
     Follower.survey.calls.size == 1
       and any Follower.survey(follower, _) returned _ {
@@ -115,7 +130,7 @@ fn print_core(path: Path) -> u8 {
       }
   }
 
-  var follower = Follower.new()
+  var follower = Follower.new(load_job(options.poly))
   _ = follower.survey(io.Folder.open_to_read(path))
   print_useful(edit follower)
   if follower.problems.is_empty() { 0 } else { trouble }
@@ -127,11 +142,19 @@ fn print_useful(edit follower: Follower) {
   follower.each_in_core(text => Console.print(text))
 }
 
+fn load_job(poly: cli.File?) -> Polynomials? {
+  path = (try poly).path()
+  contents = io.read(path)
+  polynomials.parse(contents) catch refusal {
+    fail BadPolynomials { message: "{path.display()}: {refusal.message()}" }
+  }
+}
+
 fn run(command: Command) -> u8 {
   match command {
     :watch(folder, options) => watch(folder.path(), options)
     :count(folder, goal) => count(folder.path(), goal)
-    :core(folder) => print_core(folder.path())
+    :core(folder, options) => print_core(folder.path(), options)
   }
 }
 
@@ -141,7 +164,12 @@ fn report_trouble(message: Str) -> u8 {
 
 fn run_command_line() -> u8 {
   command = cli.read<Command>("enough") catch e { return cli.report(e) }
-  run(command) catch failure { report_trouble(failure.unquoted()) }
+  run(command) catch failure {
+    report_trouble(match failure {
+      io.Error(cause) => cause.unquoted()
+      BadPolynomials(reason) => reason.message
+    })
+  }
 }
 
 fn main() -> u8 {

@@ -2,6 +2,7 @@
 import io
 import parallel
 import xxh
+import ./polynomials { Polynomials }
 import ./relations { Line }
 
 const chunk_bytes = 1 << 20
@@ -19,10 +20,16 @@ pub fn Tail.new() -> Tail { Tail { checksum: xxh.Xxh64.new() } }
 
 // Passes on each line that's been finished, with its number. It stops at `size`, so that a fast
 // worker can't keep it from the other files, or sooner if the file has shrunk meanwhile.
-pub fn Tail.read_to(edit self, file: io.File, size: Int, handle: fn(Int, take Line)) {
+pub fn Tail.read_to(
+  edit self,
+  file: io.File,
+  size: Int,
+  job: Polynomials?,
+  handle: fn(Int, take Line),
+) {
   while @offset < size {
     chunk = file.read_exact(@offset, min(chunk_bytes, size - @offset)) else return
-    for line in take @finish_lines(chunk) {
+    for line in take @finish_lines(chunk, job) {
       @line_count += 1
       handle(@line_count, line)
     }
@@ -45,7 +52,7 @@ pub fn Tail.is_intact(self, file: io.File) -> Bool {
   checksum.digest() == @checksum.digest()
 }
 
-fn Tail.finish_lines(edit self, chunk: [u8]) -> List<Line> {
+fn Tail.finish_lines(edit self, chunk: [u8], job: Polynomials?) -> List<Line> {
   @offset += chunk.size
   @checksum.add(chunk)
   @last_bytes =
@@ -57,5 +64,5 @@ fn Tail.finish_lines(edit self, chunk: [u8]) -> List<Line> {
 
   // One byte over the limit is enough to get the line rejected once it ends.
   @unfinished_line = rest.first_items(relations.max_line_bytes + 1)
-  parallel.map(lines, line => relations.read_line(line))
+  parallel.map(lines, line => relations.read_line(line, job))
 }

@@ -9,7 +9,12 @@ fn file_with(contents: [u8]) -> io.File {
 
 fn Tail.read_all_of(edit self, contents: [u8]) -> List<(Int, Line)> {
   var lines = List<(Int, Line)>()
-  @read_to(file_with(contents), contents.size, (number, take line) => lines.push((number, line)))
+  @read_to(
+    file_with(contents),
+    contents.size,
+    none,
+    (number, take line) => lines.push((number, line)),
+  )
   lines
 }
 

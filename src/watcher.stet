@@ -2,6 +2,7 @@
 import io
 import ./follower { Audit, Follower, Status }
 import ./output { Output }
+import ./polynomials { Polynomials }
 import ./stop_file
 
 pub type Watcher {
@@ -11,8 +12,8 @@ pub type Watcher {
   saw_link: Bool = false,
 }
 
-pub fn Watcher.new(needed_excess: Int) -> Watcher {
-  Watcher { needed_excess, follower: Follower.new() }
+pub fn Watcher.new(needed_excess: Int, take job: Polynomials? = none) -> Watcher {
+  Watcher { needed_excess, follower: Follower.new(job) }
 }
 
 spec fn excess_in(seen: Status) -> Int { seen.counts.core_relations - seen.counts.core_primes }
