@@ -1,8 +1,10 @@
 import random
 import system { FakeDisk, FakeLog }
 import unix
-import ./model
+import ./jobs
+import ./model { Pair }
 import ./mover { Move, Mover }
+import ./polynomials
 
 with Fs, Disk, FileInfo, FileControl = FakeDisk.new(), Log = FakeLog.new()
 
@@ -268,5 +270,89 @@ test "it agrees with the model, whatever is done to the files" (actions: List<Ac
     }
 
     expect follower.core_values() == core and follower.status().files == present.size
+  }
+}
+
+// The small job's pairs that have only small primes to an odd power, so that many are partners.
+const smooth_pairs: List<(Int, Int)> = [
+  (0, 1),
+  (3, 1),
+  (8, 1),
+  (15, 1),
+  (-15, 2),
+  (-7, 2),
+  (-3, 2),
+  (1, 2),
+  (5, 2),
+  (93, 2),
+  (-5, 3),
+  (-1, 3),
+  (3, 5),
+  (1, 6),
+  (5, 6),
+  (13, 6),
+  (67, 6),
+  (115, 6),
+  (-11, 10),
+  (9, 10),
+  (29, 18),
+  (-9, 22),
+  (-10, 39),
+  (41, 62),
+  (-127, 66),
+]
+
+// Leaves out, repeats and shuffles the primes, which are all small.
+fn as_listed(take primes: List<Int>, edit rng: random.Rng) -> List<Int> {
+  var listed = List<Int>()
+  for prime in primes { listed.grow_by(rng.below(3), prime) }
+  rng.shuffle(edit listed)
+  listed
+}
+
+test "it agrees with the model while sievers' files grow, and are copied and withdrawn" (
+  seed: u64,
+) {
+  var rng = random.new(seed), follower = Follower.new(polynomials.parse(jobs.small))
+  var files = List.filled(3, List<Pair>()), first_seen = List<Pair>()
+  for _ in 0..12 {
+    number = rng.below(3)
+    name = "{number}"
+    match rng.below(8) {
+      0 => {
+        work().remove(name)
+        files[number].clear()
+      }
+      1 => {
+        source = (number + 1) % 3
+        overwrite(name, if files[source].is_empty() { "" } else { work().read_text("{source}") })
+        files[number] = files[source]
+      }
+      else => for _ in 0..6 {
+        (a, b) = smooth_pairs[rng.below(smooth_pairs.size)]
+        pair = Pair { a, b }
+        line = pair.line(
+          as_listed(pair.rational_primes(), edit rng),
+          as_listed(pair.algebraic_primes(), edit rng),
+        )
+        append(name, "{if rng.below(2) == 0 { line.upper_ascii() } else { line }}\n")
+        files[number].push(pair)
+        first_seen.push_unique(pair)
+      }
+    }
+
+    pairs = files.flat_map(each => each)
+    core = model.core_of_pairs(pairs)
+    expect follower.catch_up(work(), :changed_files).counts == Counts {
+      relations: Set.of(pairs).size,
+      core_relations: core.size,
+      core_primes: model.count_ideals(core),
+    }
+
+    var printed = List<Text>()
+    follower.each_in_core(text => printed.push(text))
+    expect printed == first_seen
+      .filter(pair => core.has(pair))
+      .map(pair => pair.line(pair.rational_primes(), pair.algebraic_primes()))
   }
 }
