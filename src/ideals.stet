@@ -1,6 +1,8 @@
 // What a relation needs partners for. Without polynomials there's only a rational side, where an
 // ideal is just a prime.
-import ./primes
+part proofs/ideals
+
+import ./primes { multiples_combine }
 
 // A variant would be half as large again, and slower to look up.
 pub data Ideal { prime: Int, root: Int }
@@ -31,8 +33,27 @@ pub fn algebraic(prime: Int, a: Int, b: Int) -> Ideal {
   }
 
   if b % prime == 0 { return Ideal { prime, root: infinity } }
-  root = primes.mul_mod(u64(a.floor_mod(prime)), u64(inverse(b, prime)), u64(prime))
+  over_b = inverse(b, prime)
+  root = primes.mul_mod(u64(a.floor_mod(prime)), u64(over_b), u64(prime))
+  prove every ideal: Ideal {
+    if ideal.prime == prime { ideal.is_of_pair(a, b) == (ideal.root == root) }
+  } by {
+    if ideal.prime == prime { only_one_root(ideal, a, b, over_b) }
+  }
+
   Ideal { prime, root: Int(root) }
+}
+
+// Pairs that only have a prime in common aren't partners, and nor are the two sides.
+pub proof fn partners_have_one_ratio(ideal: Ideal, a: Int, b: Int, c: Int, d: Int) {
+  require ideal.is_of_pair(a, b), ideal.is_of_pair(c, d)
+  claim (a * d - b * c) % ideal.prime == 0 and not ideal.is_rational()
+
+  if ideal.root == infinity {
+    multiples_combine(ideal.prime, d, a, b, -c)
+  } else {
+    multiples_combine(ideal.prime, ideal.root * d - c, b, ideal.root * b - a, -d)
+  }
 }
 
 // Euclid's algorithm. Each remainder is its multiplier times `n`, modulo the prime.
@@ -42,11 +63,23 @@ fn inverse(n: Int, prime: Int) -> Int {
 
   var remainder = n, multiplier = 1, next_remainder = prime, next_multiplier = 0
   while next_remainder > 0 {
+    invariant remainder > 0 and next_remainder >= 0
+    invariant (multiplier * n - remainder) % prime == 0
+    invariant (next_multiplier * n - next_remainder) % prime == 0
+
     quotient = remainder / next_remainder
+    proof multiples_combine(
+      prime,
+      multiplier * n - remainder,
+      1,
+      next_multiplier * n - next_remainder,
+      -quotient,
+    )
     (remainder, next_remainder) = (next_remainder, remainder % next_remainder)
     (multiplier, next_multiplier) = (next_multiplier, multiplier - quotient * next_multiplier)
   }
 
   if remainder != 1 { panic("a prime is coprime to all but its multiples") }
+  proof multiples_combine(prime, multiplier * n - 1, 1, prime, -multiplier.floor_div(prime) * n)
   multiplier.floor_mod(prime)
 }

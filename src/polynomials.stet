@@ -1,4 +1,6 @@
 // The two polynomials of a job for the number field sieve, from a file of lines such as `c3: 6`.
+part proofs/polynomials
+
 import big
 
 const max_digits = 1000
@@ -40,7 +42,11 @@ pub fn evaluate(coefficients: [big.Integer], a: big.Integer, b: big.Integer) -> 
   claim result.value() == value_at(coefficients, a.value(), b.value())
 
   var value = big.Integer.from_int(0), power_of_a = big.Integer.from_int(1)
-  for coefficient in coefficients {
+  for at, coefficient in coefficients {
+    invariant value.value() == value_at(coefficients[..at], a.value(), b.value())
+    invariant power_of_a.value() == a.value().power(at)
+
+    proof one_more_term(coefficients, at, a.value(), b.value())
     value = value.mul(b).add(coefficient.mul(power_of_a))
     power_of_a = power_of_a.mul(a)
   }
@@ -77,12 +83,35 @@ fn value_of(values: Map<Text, big.Integer>, key: Str) -> big.Integer {
   values.get(key) else big.Integer.from_int(0)
 }
 
+spec fn has_degree(coefficients: [big.Integer], degree: Int) -> Bool {
+  0 <= degree < coefficients.size
+    and coefficients[degree].value() != 0
+    and every i in degree + 1..coefficients.size { coefficients[i].value() == 0 }
+}
+
+spec fn is_nonzero_multiple(value: Int, n: Int) -> Bool { n != 0 and value != 0 and value % n == 0 }
+
 fn Polynomials.new(
   n: big.Integer,
   y0: big.Integer,
   y1: big.Integer,
   coefficients: [big.Integer],
 ) -> Polynomials {
+  claim succeeds
+    == (n.value() >= 2 and y1.value() != 0 and any degree in 2..coefficients.size {
+      has_degree(coefficients, degree)
+        and is_nonzero_multiple(
+          value_at(coefficients[..=degree], -y0.value(), y1.value()),
+          n.value(),
+        )
+    })
+
+  claim if succeeds {
+    result.rational == [y0, y1]
+      and result.algebraic.is_prefix_of(coefficients)
+      and has_degree(coefficients, result.algebraic.size - 1)
+  }
+
   if n.compare(big.Integer.from_int(2)) < 0 { fail Refusal.small_n }
   degree = coefficients.find_last_where(each => not each.is_zero()) else fail Refusal.low_degree
   if degree < 2 { fail Refusal.low_degree }
