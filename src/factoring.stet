@@ -16,13 +16,19 @@ pub spec fn product_of(numbers: [Int]) -> Int {
   product_of(numbers[..numbers.size - 1]) * last
 }
 
+pub spec fn is_in_order(numbers: [Int]) -> Bool {
+  every i in 0..numbers.size {
+    every j in 0..i { numbers[j] <= numbers[i] }
+  }
+}
+
 spec fn are_primes(numbers: [Int]) -> Bool {
-  every number in numbers { number >= 2 and primes.is_prime(number) }
+  every number in numbers { 2 <= number < 1 << 63 and primes.is_prime(number) }
 }
 
 // Says that `factors` are the value's primes, ascending, each as often as it divides.
 pub spec fn is_factoring(factors: [Int], value: Int) -> Bool {
-  factors.is_sorted() and are_primes(factors) and product_of(factors) == value.abs()
+  is_in_order(factors) and are_primes(factors) and product_of(factors) == value.abs()
 }
 
 // Says that each listed number is among the `factors`, and that no large one is left out.

@@ -1,10 +1,10 @@
 // Reads and verifies a line such as `-360: 2^3 3 3 5  # a worker's note`.
-part sieve_lines, proofs/relations
+part sieve_lines, proofs/relations, proofs/sieve_lines
 
 import big
-import ./factoring
+import ./factoring { is_factoring, is_in_order, is_true_list }
 import ./ideals { Ideal }
-import ./polynomials { Polynomials, evaluate }
+import ./polynomials { Polynomials, evaluate, value_at }
 import ./primes
 import ./pruning { has_no_repeats }
 
@@ -105,6 +105,8 @@ pub spec fn has_odd_power(text: [u8], ideal: Ideal) -> Bool {
 
 // With a job's polynomials, only a siever's line is accepted.
 pub fn read_line(line: [u8], job: Polynomials? = none) -> Line {
+  claim if job is some(known) and result is :accepted(relation) { is_true_of(known, relation.text) }
+
   if line.size > max_line_bytes { return :rejected(:too_long) }
   (record, _note) = line.cut('#')
   if record.trim().is_empty() { return :blank }
@@ -142,6 +144,7 @@ fn Relation.new(value: big.Integer, take written: List<Factor>) -> Relation {
   proof same_powers_have_same_primes(factors, old written)
   verify(value, factors)
   proof spelling_reads_back(value, factors)
+  proof spelling_has_no_comma(value, factors)
   Relation { text: spelling(value, factors), odd_ideals: odd_ideals(value, factors) }
 }
 

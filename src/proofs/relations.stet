@@ -116,3 +116,7 @@ proof fn same_powers_are_one_list(a: [Factor], b: [Factor]) {
     same_powers_are_one_list(a[..a.size - 1], b[..b.size - 1])
   }
 }
+
+proof fn spelling_has_no_comma(value: big.Integer, factors: [Factor]) {
+  claim not spelled(value, factors).has(',')
+}
