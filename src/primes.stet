@@ -10,6 +10,17 @@ const three_bases_limit = 4_759_123_141
 const three_bases: [u64; 3] = [2, 7, 61]
 const seven_bases: [u64; 7] = [2, 325, 9375, 28_178, 450_775, 9_780_504, 1_795_265_022]
 
+// This is only tested, so a proof that needs it has to require it.
+pub spec fn passes_no_composite() -> Bool {
+  every n: Int {
+    if is_prime(n) { has_no_proper_divisor(n) }
+  }
+}
+
+pub spec fn has_no_proper_divisor(n: Int) -> Bool {
+  every d in 2..n { n % d != 0 }
+}
+
 pub fn is_prime(n: Int) -> Bool {
   if n < small_limit { return n >= 2 and is_small_prime[n] }
   if n % 2 == 0 { return false }

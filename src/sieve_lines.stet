@@ -110,6 +110,25 @@ fn Relation.of_pair(
   }
 }
 
+// The pool tells relations apart by their texts, so a pair counts once however it was listed.
+pub proof fn each_pair_has_one_text(job: Polynomials, one: Text, other: Text) {
+  require primes.passes_no_composite(), is_true_of(job, one), is_true_of(job, other)
+  claim (one == other) == (pair_in(one) == pair_in(other))
+
+  if pair_in(one) == pair_in(other) and pair_in(one) is (some(a), some(b)) {
+    factoring.factoring_is_unique(
+      value_at(job.rational, a, b),
+      primes_in(one, 1),
+      primes_in(other, 1),
+    )
+    factoring.factoring_is_unique(
+      value_at(job.algebraic, a, b),
+      primes_in(one, 2),
+      primes_in(other, 2),
+    )
+  }
+}
+
 fn odd_ideals_of_pair(a: Int, b: Int, rational: [Int], algebraic: [Int]) -> List<Ideal> {
   proved require b > 0 and is_in_order(rational) and is_in_order(algebraic)
   proved require every prime in algebraic { prime >= 2 }

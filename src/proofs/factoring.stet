@@ -1,4 +1,5 @@
-// Why a remainder can be taken a limb at a time, and why sorting keeps a product.
+// Why a remainder can be taken a limb at a time, why sorting keeps a product, and why a value has
+// only one factoring.
 part of factoring
 
 proof fn one_more_limb(limbs: [u64], prime: Int) {
@@ -43,4 +44,58 @@ proof fn is_small_prime(prime: Int) {
   claim 2 <= prime <= 1000 and primes.is_prime(prime)
 
   prove is_table_right
+}
+
+// Euclid's lemma.
+proof fn prime_divides_a_factor(prime: Int, x: Int, y: Int) {
+  require prime >= 2, primes.has_no_proper_divisor(prime), x >= 0, x * y % prime == 0
+  claim x % prime == 0 or y % prime == 0
+  decreases x
+
+  if x >= prime {
+    primes.multiples_combine(prime, x * y, 1, prime, -(x / prime) * y)
+    prime_divides_a_factor(prime, x % prime, y)
+  } else if x >= 2 {
+    primes.multiples_combine(prime, prime, y, x * y, -(prime / x))
+    prime_divides_a_factor(prime, prime % x, y)
+  }
+}
+
+proof fn no_other_prime_divides(factors: [Int], prime: Int) {
+  require prime >= 2, primes.has_no_proper_divisor(prime)
+  require every factor in factors { factor >= 2 and primes.has_no_proper_divisor(factor) }
+  claim if product_of(factors) % prime == 0 { factors.has(prime) }
+  decreases factors.size
+
+  if factors.last() is some(last) {
+    earlier = factors[..factors.size - 1]
+    no_other_prime_divides(earlier, prime)
+    product_is_at_least(earlier)
+    if product_of(factors) % prime == 0 { prime_divides_a_factor(prime, product_of(earlier), last) }
+  }
+}
+
+proof fn product_is_at_least(factors: [Int]) {
+  require every factor in factors { factor >= 2 }
+  claim product_of(factors) > factors.size
+}
+
+pub proof fn factoring_is_unique(value: Int, a: [Int], b: [Int]) {
+  require primes.passes_no_composite(), is_factoring(a, value), is_factoring(b, value)
+  claim a == b
+  decreases a.size
+
+  product_is_at_least(a)
+  product_is_at_least(b)
+  if a.last() is some(last) and b.last() is some(other) {
+    earlier = a[..a.size - 1]
+    primes.multiples_combine(last, last, product_of(earlier), 0, 0)
+    primes.multiples_combine(other, other, product_of(b[..b.size - 1]), 0, 0)
+    no_other_prime_divides(b, last)
+    no_other_prime_divides(a, other)
+    prove last == other
+    product_is_at_least(earlier)
+    prove product_of(earlier) == product_of(b[..b.size - 1])
+    factoring_is_unique(product_of(earlier), earlier, b[..b.size - 1])
+  }
 }
