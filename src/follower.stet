@@ -50,6 +50,17 @@ pub type Follower {
     }
   }
 
+  // No file has a relation that's false, or another job's.
+  claim are_true_of(@job, @pool)
+
+spec fn are_true_of(job: Polynomials?, pool: Pool) -> Bool {
+  every id: FileId {
+    every text: Text {
+      if job is some(known) and pool.has(id, text) { relations.is_true_of(known, text) }
+    }
+  }
+}
+
 pub spec fn Follower.has_counts(self, counts: Counts) -> Bool { @pool.has_counts(counts) }
 pub spec fn Follower.useful_texts(self) -> [Text] { @pool.useful_texts() }
 
@@ -302,6 +313,8 @@ fn Followed.read_new_lines(
       pool.has(other, text) == (old pool).has(other, text) or other == id and pool.has(id, text)
     }
   }
+
+  claim if are_true_of(job, old pool) { are_true_of(job, pool) }
 
   @tail.read_to(file, size, job, (number, take line) => match take line {
     :blank => {}

@@ -70,6 +70,16 @@ claim before Watcher.update(watcher, _, _) {
   }
 }
 
+// So are the polynomials. They're read once, and there's no look at the folder if they're refused.
+claim before load_job(poly) {
+  not load_job called
+    and any cli.read<Command> returned command { identical(poly, poly_of(command)) }
+}
+
+claim before Follower.catch_up(follower, _, _) {
+  last load_job returned job and follower.job == job
+}
+
 claim never uses files except [
   files.read,
   io.Folder.open_to_edit,
@@ -142,7 +152,22 @@ fn print_useful(edit follower: Follower) {
   follower.each_in_core(text => Console.print(text))
 }
 
+spec fn poly_of(command: Command) -> cli.File? {
+  match command {
+    :watch(_, options) => options.poly
+    :count(_, goal) => goal.poly
+    :core(_, options) => options.poly
+  }
+}
+
 fn load_job(poly: cli.File?) -> Polynomials? {
+  claim if succeeds {
+    match result {
+      none => poly is none
+      some(job) => last io.read returned contents and polynomials.parse(contents) == job
+    }
+  }
+
   path = (try poly).path()
   contents = io.read(path)
   polynomials.parse(contents) catch refusal {

@@ -53,6 +53,12 @@ pub fn Tail.is_intact(self, file: io.File) -> Bool {
 }
 
 fn Tail.finish_lines(edit self, chunk: [u8], job: Polynomials?) -> List<Line> {
+  claim every line in result {
+    if job is some(known) and line is :accepted(relation) {
+      relations.is_true_of(known, relation.text)
+    }
+  }
+
   @offset += chunk.size
   @checksum.add(chunk)
   @last_bytes =
