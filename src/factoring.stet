@@ -46,6 +46,7 @@ pub fn complete(value: big.Integer, listed: [Int]) -> List<Int> {
   var rest = value.magnitude, factors = List<Int>(), distinct = listed.sorted()
   distinct.dedup()
   for at, prime in distinct {
+    // Nothing is lost: what has been divided out, times what's left, is the value.
     invariant product_of(factors) * rest.value() == value.value().abs()
     invariant are_primes(factors)
     invariant every p: Int { factors.has(p) == distinct[..at].has(p) }
@@ -81,7 +82,6 @@ fn divide_out(prime: Int, edit rest: big.Nat, edit factors: List<Int>) {
 
   while divides(prime, rest) {
     invariant product_of(factors) * rest.value() == product_of(old factors) * (old rest).value()
-    invariant every p: Int { p == prime or factors.has(p) == (old factors).has(p) }
     invariant factors == old factors and rest == old rest
       or factors.has(prime) and (old rest).value() % prime == 0
 
@@ -100,7 +100,6 @@ fn divides(prime: Int, number: big.Nat) -> Bool {
   for at, limb in reverse number.limbs {
     invariant remainder == big.limbs_value(number.limbs[at..]) % prime
 
-    proof one_more_limb(number.limbs[at..], prime)
     remainder = remainder.div_wide(limb, u64(prime)).1
   }
 

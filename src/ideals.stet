@@ -2,7 +2,7 @@
 // ideal is just a prime.
 part proofs/ideals
 
-import ./primes { multiples_combine }
+import ./primes
 
 // A variant would be half as large again, and slower to look up.
 pub data Ideal { prime: Int, root: Int }
@@ -48,15 +48,9 @@ pub fn algebraic(prime: Int, a: Int, b: Int) -> Ideal {
 pub proof fn partners_have_one_ratio(ideal: Ideal, a: Int, b: Int, c: Int, d: Int) {
   require ideal.is_of_pair(a, b), ideal.is_of_pair(c, d)
   claim (a * d - b * c) % ideal.prime == 0 and not ideal.is_rational()
-
-  if ideal.root == infinity {
-    multiples_combine(ideal.prime, d, a, b, -c)
-  } else {
-    multiples_combine(ideal.prime, ideal.root * d - c, b, ideal.root * b - a, -d)
-  }
 }
 
-// Euclid's algorithm. Each remainder is its multiplier times `n`, modulo the prime.
+// Euclid's algorithm.
 fn inverse(n: Int, prime: Int) -> Int {
   require prime >= 2, n > 0
   claim 0 <= result < prime and (result * n - 1) % prime == 0
@@ -64,22 +58,16 @@ fn inverse(n: Int, prime: Int) -> Int {
   var remainder = n, multiplier = 1, next_remainder = prime, next_multiplier = 0
   while next_remainder > 0 {
     invariant remainder > 0 and next_remainder >= 0
+
+    // Each remainder is its multiplier times `n`, modulo the prime.
     invariant (multiplier * n - remainder) % prime == 0
     invariant (next_multiplier * n - next_remainder) % prime == 0
 
     quotient = remainder / next_remainder
-    proof multiples_combine(
-      prime,
-      multiplier * n - remainder,
-      1,
-      next_multiplier * n - next_remainder,
-      -quotient,
-    )
     (remainder, next_remainder) = (next_remainder, remainder % next_remainder)
     (multiplier, next_multiplier) = (next_multiplier, multiplier - quotient * next_multiplier)
   }
 
   if remainder != 1 { panic("a prime is coprime to all but its multiples") }
-  proof multiples_combine(prime, multiplier * n - 1, 1, prime, -multiplier.floor_div(prime) * n)
   multiplier.floor_mod(prime)
 }

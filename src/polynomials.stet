@@ -43,6 +43,7 @@ pub fn evaluate(coefficients: [big.Integer], a: big.Integer, b: big.Integer) -> 
 
   var value = big.Integer.from_int(0), power_of_a = big.Integer.from_int(1)
   for at, coefficient in coefficients {
+    // This is Horner's rule: the terms so far are a polynomial of lower degree.
     invariant value.value() == value_at(coefficients[..at], a.value(), b.value())
     invariant power_of_a.value() == a.value().power(at)
 

@@ -77,10 +77,3 @@ pub fn mul_mod(a: u64, b: u64, modulus: u64) -> u64 {
   (_, remainder) = a.mul_high(b).div_wide(a *% b, modulus)
   remainder
 }
-
-pub proof fn multiples_combine(divisor: Int, x: Int, x_times: Int, y: Int, y_times: Int) {
-  require divisor > 0, x % divisor == 0, y % divisor == 0
-  claim (x * x_times + y * y_times) % divisor == 0
-
-  prove x * x_times + y * y_times == (x / divisor * x_times + y / divisor * y_times) * divisor
-}

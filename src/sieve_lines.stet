@@ -141,7 +141,6 @@ fn odd_ideals_of_pair(a: Int, b: Int, rational: [Int], algebraic: [Int]) -> List
   spec first = odd
   odd_algebraic = with_odd_power(algebraic)
   for at, prime in odd_algebraic {
-    invariant has_no_repeats(odd)
     invariant every ideal: Ideal {
       odd.has(ideal)
         == (first.has(ideal) or ideal.is_of_pair(a, b) and odd_algebraic[..at].has(ideal.prime))
@@ -164,6 +163,7 @@ fn with_odd_power(factors: [Int]) -> List<Int> {
       at > 0 and odd[i] <= factors[at - 1] and every j in 0..i { odd[j] < odd[i] }
     }
 
+    // A prime's repeats are next to each other, so each one toggles it.
     invariant every p: Int { odd.has(p) == (factors[..at].count_of(p) % 2 == 1) }
 
     if odd.last() == prime { _ = odd.pop() } else { odd.push(prime) }
@@ -186,8 +186,6 @@ fn add_list(edit text: Text, numbers: [Int]) {
   claim text == old text + spelled_list(numbers)
 
   for at, number in numbers {
-    invariant text == old text + spelled_list(numbers[..at])
-
     if at > 0 { text.push(',') }
     add_hex(edit text, number)
   }

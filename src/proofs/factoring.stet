@@ -1,22 +1,5 @@
-// Why a remainder can be taken a limb at a time, why sorting keeps a product, and why a value has
-// only one factoring.
+// Why sorting keeps a product, and why a value has only one factoring.
 part of factoring
-
-proof fn one_more_limb(limbs: [u64], prime: Int) {
-  require limbs.size > 0, prime > 0
-  claim big.limbs_value(limbs) % prime
-    == (big.limbs_value(limbs[1..]) % prime * (1 << 64) + limbs[0]) % prime
-
-  high = big.limbs_value(limbs[1..])
-  low = high % prime * (1 << 64) + limbs[0]
-  prove big.limbs_value(limbs) == high * (1 << 64) + limbs[0]
-  division_is_unique(
-    big.limbs_value(limbs),
-    prime,
-    high / prime * (1 << 64) + low / prime,
-    low % prime,
-  )
-}
 
 proof fn one_factor_comes_out(numbers: [Int], at: Int) {
   require 0 <= at < numbers.size
@@ -53,10 +36,8 @@ proof fn prime_divides_a_factor(prime: Int, x: Int, y: Int) {
   decreases x
 
   if x >= prime {
-    primes.multiples_combine(prime, x * y, 1, prime, -(x / prime) * y)
     prime_divides_a_factor(prime, x % prime, y)
   } else if x >= 2 {
-    primes.multiples_combine(prime, prime, y, x * y, -(prime / x))
     prime_divides_a_factor(prime, prime % x, y)
   }
 }
@@ -85,17 +66,12 @@ pub proof fn factoring_is_unique(value: Int, a: [Int], b: [Int]) {
   claim a == b
   decreases a.size
 
-  product_is_at_least(a)
   product_is_at_least(b)
   if a.last() is some(last) and b.last() is some(other) {
     earlier = a[..a.size - 1]
-    primes.multiples_combine(last, last, product_of(earlier), 0, 0)
-    primes.multiples_combine(other, other, product_of(b[..b.size - 1]), 0, 0)
+    prove product_of(a) % last == 0 and product_of(b) % other == 0
     no_other_prime_divides(b, last)
     no_other_prime_divides(a, other)
-    prove last == other
-    product_is_at_least(earlier)
-    prove product_of(earlier) == product_of(b[..b.size - 1])
     factoring_is_unique(product_of(earlier), earlier, b[..b.size - 1])
   }
 }

@@ -7,8 +7,6 @@ proof fn list_reads_back(numbers: [Int]) {
   decreases numbers.size
 
   earlier = numbers[..numbers.size - 1]
-  last = hexadecimal(numbers[earlier.size])
-  parts_join(spelled_list(earlier), ',', last)
   if earlier.size > 0 { list_reads_back(earlier) }
 }
 
@@ -25,5 +23,4 @@ proof fn pair_reads_back(a: Int, b: Int, rational: [Int], algebraic: [Int]) {
   prove text.parts(':') == [pair, spelled_list(rational), spelled_list(algebraic)]
   prove text.cut(':').0 == pair
   if rational.size > 0 { list_reads_back(rational) }
-  if algebraic.size > 0 { list_reads_back(algebraic) }
 }
