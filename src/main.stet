@@ -161,6 +161,7 @@ spec fn poly_of(command: Command) -> cli.File? {
 }
 
 fn load_job(poly: cli.File?) -> Polynomials? {
+  claim before io.read(path, _) { poly is some(file) and identical(path, file.path()) }
   claim if succeeds {
     match result {
       none => poly is none
