@@ -21,7 +21,7 @@ None.
 - Two lines are the same relation if their values are equal, or with `--poly` their pairs. `core` prints each in one spelling, without its note.
 - A square has no odd primes, so it's always in the core. Zero is rejected.
 - In the polynomials' file, spaces around a key or a value don't matter, and a key's case does. A value may have a sign, and its leading zeros count toward the 1,000 digits. `c9` isn't a key, so its line is ignored.
-- The polynomials are read before the folder is touched, and a later change to their file does nothing until the next run. If that file is in the folder, it's also read as a worker's, and its lines are rejected.
+- The polynomials are read before the folder is touched, and a later change to their file does nothing until the next run. If that file is in the folder, it's also read as a worker's, and its lines are rejected. A link in the folder that leads out of it can't be given as that file.
 - In a sieve's line, a and b may have a plus sign, and any number may have leading zeros. A prime has no sign, and a list has no empty item. Spaces before and after the whole line don't matter.
 - `core` prints a complete line even if that's over 4,096 bytes, and so too long to be read back.
 - A file that's cut, replaced or rewritten is withdrawn and read afresh. That includes an edit in the middle of a file that also grows, within README.md's ten minutes.

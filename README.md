@@ -6,9 +6,9 @@
 
 | Command | What it does |
 |-|-|
-| `enough watch FOLDER [--excess N] [--poll DURATION]` | Prints the counts as they change, and keeps FOLDER/STOP there while the core has at least N more relations than primes (64 by default). It runs until it gets a signal. |
-| `enough count FOLDER [--excess N]` | Prints the counts once, and exits with 0 if there's enough, or else 1. |
-| `enough core FOLDER` | Prints the useful relations. Save them outside FOLDER, or they count as one more copy. |
+| `enough watch FOLDER [--excess N] [--poll DURATION] [--poly FILE]` | Prints the counts as they change, and keeps FOLDER/STOP there while the core has at least N more relations than primes (64 by default). It runs until it gets a signal. |
+| `enough count FOLDER [--excess N] [--poly FILE]` | Prints the counts once, and exits with 0 if there's enough, or else 1. |
+| `enough core FOLDER [--poly FILE]` | Prints the useful relations. Save them outside FOLDER, or they count as one more copy. |
 
 Exit code 2 means trouble, such as a wrong option or something that `count` or `core` couldn't read. If their output can't be written, the code is 101 in place of 0.
 
@@ -45,6 +45,49 @@ An edit in the middle of a file that also grows can take about ten minutes to be
 
 On four cores, five million relations of 60 digits take 13 s and 2 GB to load. After that, only new lines are verified, and only the relations that they may affect are pruned again.
 
+## The number field sieve
+With `--poly FILE`, the lines are a number field siever's, and they're verified against the job's polynomials. Here two workers look for pairs whose values have no prime above 1,000, so their lists can be empty:
+
+    printf 'n: 397219\nY0: -81\nY1: 2\nc0: -5\nc1: 7\nc2: -1\nc3: 6\n' > job.poly
+    sieve() {
+      awk -v b="$1" '
+        function gcd(x, y) { return y ? gcd(y, x % y) : x }
+        function smooth(v) { for (p = 2; v && p < 1000; p++) while (v % p == 0) v /= p; return v*v == 1 }
+        BEGIN {
+          for (a = -500; a <= 500; a++)
+            if (gcd(a*a, b) == 1 && smooth(2*a - 81*b) && smooth(6*a^3 - a^2*b + 7*a*b^2 - 5*b^3))
+              print a "," b "::"
+        }'
+    }
+    mkdir pairs
+    tmp/enough watch pairs --poly job.poly &
+    watcher=$!
+    (for n in 1 2; do
+      b=$n
+      until [ -e pairs/STOP ]; do sieve $b; b=$((b + 2)); sleep 0.5; done >> pairs/$n &
+    done; wait)
+    tmp/enough core pairs --poly job.poly > core.txt
+    kill $watcher
+
+FILE has `key: value` lines, in any order, for `n`, `Y0`, `Y1` and `c0` to `c8`. Each value is a whole decimal number of up to 1,000 digits, and a missing one is 0. Other lines, and anything after `#`, are ignored. The degree d is that of the highest c that isn't 0. A pair a,b has the rational value Y1·a + Y0·b, and its algebraic value is the sum of ci·a^i·b^(d−i).
+
+FILE is read once, at the start. It's refused if it can't be read, a key is repeated or has a bad value, n or d is below 2, Y1 is 0, or the algebraic value at a = −Y0, b = Y1 isn't a nonzero multiple of n. The exit code is then 2, and STOP stays as it is.
+
+A line is `a,b:RATIONAL:ALGEBRAIC`, with no spaces inside. These two are the same relation, since they have the same pair:
+
+    26,1:1d:67,3fb
+    26,1::3FB
+
+- a and b are decimal, coprime, and below 2^63 in size. b is positive, and neither value may be 0.
+- Each list has primes of its side's value, below 2^63, in hexadecimal. Every one above 1,000 has to be there. Order and repeats don't matter.
+- `core` prints each list in full: ascending, in lowercase, and with each prime as often as it divides.
+
+Ideals take the place of primes, in pruning and in `primes=`. A prime p of the rational value is one ideal. A prime p of the algebraic value is the ideal (p, r), where r is a/b modulo p, or infinity if p divides b. Its power is p's power in that value, and signs don't count.
+
+**A limit:** that simple rule also serves for primes that divide the discriminant. There one (p, r) can stand for several of the number field's true prime ideals, so `primes=` can be a little too low, and the excess too high. Leave room for that in `--excess`, and for the signs and characters that the matrix step adds.
+
+On four cores, a million lines of a 100-digit job of degree 5 take 4.5 s and 420 MB to load.
+
 ## What's proved
 Each proof is about calls that return, so none rules out a panic or running out of memory.
 
@@ -52,8 +95,15 @@ Each proof is about calls that return, so none rules out a panic or running out 
 - Every line is checked as it arrives. The check passes exactly if each factor passes the test of primality, and they multiply to the value's magnitude.
 - A relation's text has the line's value and the line's power of each prime. It's the same however the factors were ordered or grouped.
 
+**A siever's lines** (src/polynomials.stet, src/sieve_lines.stet, src/factoring.stet, src/ideals.stet, src/follower.stet). These start from the numbers in FILE and in a line, once they've been read. "Prime" means that a number passes the test of primality.
+- The polynomials are accepted exactly if n, d, Y1 and the value at a = −Y0, b = Y1 are as above. FILE is the one on the command line, it's loaded once, and the folder isn't looked at unless it was accepted (src/main.stet).
+- Every line is checked as it arrives, and only relations that are true of those polynomials count. Each has a coprime pair with b positive, and each side's list has ascending primes that multiply to that value's magnitude.
+- Those lists have all that the line listed, and nothing else above 1,000. That every true line is accepted is only tested.
+- Two relations are the same exactly if their pairs are, provided that no composite number passes the test of primality.
+- A relation needs partners for just the ideals that it has to an odd power. Two pairs only share an algebraic ideal if they have the same ratio modulo its prime, and the two sides share none.
+
 **The core** (src/pool.stet, src/pruning.stet)
-- After any additions and withdrawals, the core is exactly what pruning the files' relations from scratch gives, going by the primes that each has to an odd power, and its sign. The counts of relations, of those in the core and of their primes are right.
+- After any additions and withdrawals, the core is exactly what pruning the files' relations from scratch gives, going by the primes that each has to an odd power and its sign, or with `--poly` by its ideals. The counts of relations, of those in the core and of their primes or ideals are right.
 - Adding a relation that a file already has changes neither the count nor the core. Withdrawing a file leaves what every other file has.
 - `core` prints exactly that core. `count` exits with 0 exactly if the core has the excess that was asked for, and no file was found unreadable (src/main.stet).
 
@@ -73,10 +123,10 @@ Each proof is about calls that return, so none rules out a panic or running out 
 - The lines that wait for a reader stay within their limit, or are down to one on each topic. None is dropped while there's room, and the latest counts and the latest line about STOP never are.
 
 ## What's only tested
-- Splitting a file into finished lines, reading a line's numbers, and handing each accepted line to the pool.
-- The test of primality. That equal values are one relation depends on it.
+- Splitting a file into finished lines, reading the numbers in a line or in the polynomials' file, and handing each accepted line to the pool.
+- The test of primality. That equal values, or equal pairs, are one relation depends on it.
 - Finding every file, and noticing that one has grown, or has been renamed, rewritten or made unreadable, whether by a quick look or an audit. The tests compare random changes with a slow model, move files about during a look, and try two disks, times that were put back and a coarse clock.
 - That the rounds keep coming, and on time, that a sync reaches the folders above each file, and that the stop file is right after a full disk, a kill or a power cut. The tests cut the power after random writes, moves, copies and removals.
 - That the watcher's own writes never wait, that lines arrive whole and in order, that a reader catches up, and the warnings about dropped lines and a link named STOP.
 - The defaults, and the wording of the counts.
-- The built program, with real workers at once (test/watch.sh), with stalled and closed pipes and terminals (test/output.py), and against a separate model on 200,000 relations (test/large.py). A network disk hasn't been tried.
+- The built program, with real workers at once (test/watch.sh), with stalled and closed pipes and terminals (test/output.py), and against a separate model on 200,000 relations (test/large.py) and on a 23-digit job for the number field sieve (test/sieve.py). A network disk hasn't been tried.
