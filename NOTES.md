@@ -1,7 +1,7 @@
 # Notes
 
 ## Open questions
-None.
+- Should `--save` take a name among the workers' files? The ticket doesn't rule one out. But it could replace a worker's file or STOP (rule 6), and the saved core would count as one more copy, so withdrawn relations would go on counting (rule 3). For now `watch` and `count` refuse a name in FOLDER unless it's hidden.
 
 ## Rules that must always hold
 1. The core is what pruning all the accepted relations from scratch would give.
@@ -14,6 +14,10 @@ None.
 8. With `--poly`, a line counts only if it's true of this job's polynomials, on both sides.
 9. With `--poly`, the core is what pruning by ideals from scratch would give. Different ideals are never partners, even if they have the same prime.
 10. With `--poly`, a pair counts once, however it's spelled or copied, and only while some file has it.
+11. The file that `--save` names is never seen half-written, even after a kill or a full disk.
+12. What's saved there is a whole core, with at least the excess that was asked for.
+13. Unless the save fails, that file is complete before the watcher's stop file appears. A save that fails never holds back the stop file.
+14. Without `--save`, the option costs nothing.
 
 ## Other rules
 - Without `--poly`, a line is verified against itself. The number that's being factored isn't known, so a sound line from another job counts.
@@ -34,7 +38,12 @@ None.
 - The stop file is the watcher's own if it begins with `# enough relations to stop: `. A folder, a link, an unreadable file or one over 1,024 bytes is somebody else's. One that a person writes in the instant between that check and a removal is lost.
 - A symbolic link named STOP, broken or not, is warned of once, even before there's enough. It's warned of again only after a look has found no link there.
 - The files that count are synced before the stop file is written, and not again while it stands. If one that rule 7 excepts was needed and lost, the next run takes the stop file back.
-- The watcher saves nothing else, so a new run reads every file again. It leaves the stop file as it is until it has done so, and when it ends.
+- The watcher never reads back what it saved, so a new run reads every file again. It leaves the stop file as it is until it has done so, and when it ends.
 - The watcher looks at most once a second, apart from confirming a change to the stop file.
 - If a look or a change to the stop file fails, the watcher says so and tries again. It exits with 2 if its folder is removed or replaced, or if another watcher holds the folder's flock.
 - A withdrawn relation's memory isn't freed until the watcher ends.
+- The watcher saves the core that the stop file's counts describe, in the order in which this run first saw the relations. What arrives or is withdrawn during the save doesn't change either.
+- If there's no longer enough when the save ends, or the stop file can't be written, the saved core stays with no stop file. Each new try at the stop file saves again, and a save that keeps failing in the same way is reported once.
+- `count` saves before it prints, so the core is saved even if the counts are then lost.
+- `--save` follows a link, and replaces the file that it leads to. It refuses the polynomials' file, and a name that can't be looked up. A folder that can't be written to, a pipe or a device only fails when the core is saved.
+- A signal during a save can leave a hidden temporary file, which the next save removes. If a disk fails just as the new core takes the old one's name, the save is reported as failed, and the file may be either.
