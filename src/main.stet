@@ -1,6 +1,7 @@
 import cli
 import io
 import system
+import ./core_file { CannotSave, CoreFile }
 import ./daemon
 import ./follower { Follower }
 import ./output { Logger, Outlets, Output }
@@ -24,6 +25,7 @@ data Watching {
 data Goal {
   excess: Excess = default_excess,  // how many more relations than primes the core needs
   poly: cli.File? = none,  // read a number field siever's lines, for the polynomials in FILE
+  save: cli.File? = none,  // save the core in FILE, if there's enough
 }
 
 data Listing {
@@ -36,7 +38,10 @@ Watching is cli.Cli {
   excess as "--excess N", poll as "--poll DURATION", poly as "--poly FILE"
 }
 
-Goal is cli.Cli { excess as "--excess N", poly as "--poly FILE" }
+Goal is cli.Cli {
+  excess as "--excess N", poly as "--poly FILE", save as "--save FILE"
+}
+
 Listing is cli.Cli { poly as "--poly FILE" }
 
 type Excess = Int where it >= 1
@@ -48,7 +53,7 @@ const default_excess = 64
 const not_enough: u8 = 1
 const trouble: u8 = 2
 
-// The stop file is all that the program changes, and only `Watcher.update` does that.
+// The stop file is all that's changed through the folder, and only `Watcher.update` does that.
 claim before io.Folder.save_new(_, name, _, _, _) { name == "STOP" }
 claim before io.Folder.remove(_, name, _) { name == "STOP" }
 claim never uses io.Folder.save_new except [stop_file.write]
@@ -87,6 +92,8 @@ claim never uses files except [
   io.Folder.sync_all,
   io.Folder.save_new,
   io.Folder.remove,
+  FileInfo.open_parent,
+  io.save_with,
 ]
 
 // The real Console, Log, Stdout and Stderr wait for their reader, and some die with it. They're
@@ -109,13 +116,14 @@ fn watch(path: Path, options: Watching) -> u8
 }
 
 fn count(path: Path, goal: Goal) -> u8 {
-  // A script that asks is told that there's enough just when there is, and all could be read.
+  // A script that asks is told that there's enough just when there is, all could be read, and any
+  // save worked.
   claim if succeeds {
     Follower.survey.calls.size == 1
       and any Follower.survey(follower, _) returned seen {
         follower.has_counts(seen.counts)
           and result
-            == if not follower.problems.is_empty() {
+            == if not follower.problems.is_empty() or CoreFile.save failed _ {
               2
             } else if seen.counts.core_relations - seen.counts.core_primes >= goal.excess {
               0
@@ -126,10 +134,16 @@ fn count(path: Path, goal: Goal) -> u8 {
   }
 
   var follower = Follower.new(load_job(goal.poly))
+  core_file = choose_core_file(goal.save)
   status = follower.survey(io.Folder.open_to_read(path))
+  var exit_code: u8 = if status.counts.is_enough(goal.excess) { 0 } else { not_enough }
+  if not follower.problems.is_empty() { exit_code = trouble }
+  if exit_code == 0 and core_file is some(file) {
+    file.save(edit follower) catch failure { exit_code = report_trouble(failure.message) }
+  }
+
   Console.print(status.summary())
-  if not follower.problems.is_empty() { return trouble }
-  if status.counts.is_enough(goal.excess) { 0 } else { not_enough }
+  exit_code
 }
 
 fn print_core(path: Path, options: Listing) -> u8 {
@@ -176,6 +190,8 @@ fn load_job(poly: cli.File?) -> Polynomials? {
   }
 }
 
+fn choose_core_file(save: cli.File?) -> CoreFile? { CoreFile.new((try save).path()) }
+
 fn run(command: Command) -> u8 {
   match command {
     :watch(folder, options) => watch(folder.path(), options)
@@ -194,6 +210,7 @@ fn run_command_line() -> u8 {
     report_trouble(match failure {
       io.Error(cause) => cause.unquoted()
       BadPolynomials(reason) => reason.message
+      CannotSave(reason) => reason.message
     })
   }
 }

@@ -548,3 +548,103 @@ test "polynomials that are refused leave the stop file as it is" with scenarios 
     expect read_file("work/STOP") == stop
   })
 }
+
+// The core of these two has an excess of 1.
+const mixed_a = "15: 5 3  # x=4\n77: 7 11\n6: 3 2\n10: 2 5\n"
+const mixed_b = "10: 5 2\n4: 2 2\n8: 2 2\n9: 3"
+const mixed_core = "15: 3 5\n6: 2 3\n10: 2 5\n4: 2^2\n"
+const mixed_counts = "files=2 rejected=1 relations=5 core=4 primes=3 excess=1\n"
+const mixed_complaint = "enough: work/b, line 3: the factors don't multiply to the value\n"
+const older = "49: 7 7\nan older file, which is longer than the core that takes its place\n"
+
+fn with_older_core(scene: fn()) {
+  scenarios.run(
+    simulated_main,
+    autostart: false,
+    files: [("work/a", mixed_a), ("work/b", mixed_b), ("out/core.txt", older)],
+    scene,
+  )
+}
+
+fn saved_core() -> Text? { read_file("out/core.txt") }
+
+test "count saves what core prints, in place of an older file" with scenarios {
+  with_older_core(() => {
+    expect run_command("count work --excess 1 --save out/core.txt")
+      == CommandResult { stdout: mixed_counts, stderr: mixed_complaint }
+    expect saved_core() == mixed_core and run_command("core work").stdout == mixed_core
+    expect run_command("count out --excess 1")
+      == CommandResult { stdout: "files=1 rejected=0 relations=4 core=4 primes=3 excess=1\n" }
+  })
+}
+
+test "count saves nothing if there isn't enough" with scenarios {
+  with_older_core(() => {
+    write_file("out/core.txt", "49: 7^2\n")
+    expect run_command("count work --excess 2 --save out/core.txt")
+      == CommandResult { exit_code: 1, stdout: mixed_counts, stderr: mixed_complaint }
+    expect saved_core() == "49: 7^2\n"
+    expect run_command("core out") == CommandResult { stdout: "49: 7^2\n" }
+  })
+}
+
+test "count saves nothing if a file can't be read, even with enough in the rest" with scenarios {
+  with_older_core(() => {
+    write_file("work/c", "9: 3 3\n")
+    main_host().edit_disk(disk => { disk.denied = ["work/c"] })
+    counted = run_command("count work --excess 1 --save out/core.txt")
+    expect counted.exit_code == 2 and counted.stdout == mixed_counts and saved_core() == older
+  })
+}
+
+test "count saves a siever's lines in full" with scenarios {
+  lines = "115,6::\n-124,1::93343\n0,1::\n3,1:5,3:D  # a note\n-15,2::\n0,1:3:5\n"
+  files: List<(Str, [u8])> = [("job.poly", jobs.small), ("work/a", lines), ("out/.keep", "")]
+  scenarios.run(simulated_main, autostart: false, files: files, () => {
+    expect run_command("count work --poly job.poly --excess 1 --save out/core.txt")
+      == CommandResult { stdout: "files=1 rejected=0 relations=5 core=4 primes=3 excess=1\n" }
+
+    stdout = "115,6:2,2,2,2,2,2,2,2:2,2,2,3,3,5,5,47,47\n0,1:3,3,3,3:5\n3,1:3,5,5:d,d\n"
+      + "-15,2:2,2,2,2,2,2,3:2,2,2,5,17,17\n"
+    expect saved_core() == stdout
+    expect run_command("core out --poly job.poly") == CommandResult { stdout }
+  })
+}
+
+test "a mistyped name for the core is refused at the start" with scenarios {
+  with_older_core(() => {
+    write_file("results/.keep", "")
+    (name, reason) = each(
+      ("missing/core.txt", "no such file or folder"),
+      ("out/missing/", "no such file or folder"),
+      ("out/missing/.", "no such file or folder"),
+      ("out/core.txt/core.txt", "it isn't a folder"),
+      ("results", "it's a folder"),
+      ("results/", "it's a folder"),
+    )
+
+    expect run_command("count work --excess {each(1, 2)} --save {name}")
+      == CommandResult { exit_code: 2, stderr: "enough: can't save {name}: {reason}\n" }
+  })
+}
+
+test "count prints its counts and keeps the older core if the disk is full" with scenarios {
+  with_older_core(() => {
+    set_disk_fault(:full)
+    expect run_command("count work --excess 1 --save out/core.txt") == CommandResult {
+      exit_code: 2,
+      stdout: mixed_counts,
+      stderr: "{mixed_complaint}enough: can't save out/core.txt: the disk is full\n",
+    }
+
+    expect saved_core() == older
+  })
+}
+
+test "count saves the whole core or nothing, whatever fails" with scenarios {
+  // With two files, a read that fails once would change which is seen first, and so the order.
+  files: List<(Str, [u8])> = [("work/a", mixed_a + mixed_b), ("out/core.txt", older)]
+  scenarios.run(simulated_main, autostart: false, files: files, () => {
+    scenarios.check_all_or_nothing("count work --excess 1 --save out/core.txt")
+  })
+}
