@@ -242,9 +242,8 @@ fn Follower.status(edit self) -> Status {
 }
 
 // Hidden names are left alone, since rsync and editors use them for files that aren't ready.
-fn is_ignored(name: Str) -> Bool {
-  name == stop_file.name or name.starts_with(".") or name.contains("/.")
-}
+fn is_ignored(name: Str) -> Bool { name == stop_file.name or is_hidden(name) }
+pub fn is_hidden(name: Str) -> Bool { name.starts_with(".") or name.contains("/.") }
 
 // No file is held open between looks, so there can be more of them than descriptors. A new file
 // that gets an old one's inode then looks like a rewrite, and is handled as one.

@@ -134,7 +134,7 @@ fn count(path: Path, goal: Goal) -> u8 {
   }
 
   var follower = Follower.new(load_job(goal.poly))
-  core_file = choose_core_file(goal.save)
+  core_file = choose_core_file(goal.save, path, goal.poly)
   status = follower.survey(io.Folder.open_to_read(path))
   var exit_code: u8 = if status.counts.is_enough(goal.excess) { 0 } else { not_enough }
   if not follower.problems.is_empty() { exit_code = trouble }
@@ -190,7 +190,9 @@ fn load_job(poly: cli.File?) -> Polynomials? {
   }
 }
 
-fn choose_core_file(save: cli.File?) -> CoreFile? { CoreFile.new((try save).path()) }
+fn choose_core_file(save: cli.File?, folder: Path, poly: cli.File?) -> CoreFile? {
+  CoreFile.new((try save).path(), folder, poly?.path())
+}
 
 fn run(command: Command) -> u8 {
   match command {

@@ -628,6 +628,21 @@ test "a mistyped name for the core is refused at the start" with scenarios {
   })
 }
 
+test "the core isn't saved over a worker's file or the polynomials" with scenarios {
+  with_older_core(() => {
+    write_file("job.poly", jobs.small)
+    write_file("work/a", sieve_core)
+    (name, reason) = each(
+      ("work/a", "it would count as a worker's file in work"),
+      ("./job.poly", "it has the polynomials"),
+    )
+
+    expect run_command("count work --poly job.poly --excess 1 --save {name}")
+      == CommandResult { exit_code: 2, stderr: "enough: can't save {name}: {reason}\n" }
+    expect read_file("work/a") == sieve_core and read_file("job.poly") == jobs.small
+  })
+}
+
 test "count prints its counts and keeps the older core if the disk is full" with scenarios {
   with_older_core(() => {
     set_disk_fault(:full)
