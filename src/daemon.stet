@@ -1,8 +1,9 @@
-// The loop that keeps a watcher running. It has nothing to save, so a signal may just end it.
+// The loop that keeps a watcher running. Each save is atomic, so a signal may just end it.
 import file_watch { TreeWatch }
 import io
 import system
 import tasks
+import ./core_file { CoreFile }
 import ./follower { Audit }
 import ./polynomials { Polynomials }
 import ./watcher { Watcher }
@@ -13,14 +14,20 @@ const audit_interval = 10m
 
 pub data CannotWatch { message: Text }
 
-pub fn run(path: Path, needed_excess: Int, poll: Duration, take job: Polynomials?) {
+pub fn run(
+  path: Path,
+  needed_excess: Int,
+  poll: Duration,
+  take job: Polynomials?,
+  take core_file: CoreFile?,
+) {
   folder = io.Folder.open_to_edit(path)
   _lock = folder.lock(0s) catch io.Error { reason: :busy, .. } {
     fail CannotWatch { message: "another watcher is following {folder.name}" }
   }
 
   // The watch starts before the first look, so that no change falls between them.
-  var changes = start_watch(path), watcher = Watcher.new(needed_excess, job)
+  var changes = start_watch(path), watcher = Watcher.new(needed_excess, job, core_file)
   var next_audit = Clock.monotonic() + audit_interval, last_failure: io.Error? = none
   loop {
     var audit = Audit.no_files

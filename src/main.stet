@@ -20,6 +20,7 @@ data Watching {
   excess: Excess = default_excess,  // how many more relations than primes the core needs
   poll: Poll = 10s,  // how often to look for changes that inotify doesn't report
   poly: cli.File? = none,  // read a number field siever's lines, for the polynomials in FILE
+  save: cli.File? = none,  // save the core in FILE, each time before STOP is written
 }
 
 data Goal {
@@ -35,7 +36,7 @@ data Listing {
 Command is cli.Cli
 
 Watching is cli.Cli {
-  excess as "--excess N", poll as "--poll DURATION", poly as "--poly FILE"
+  excess as "--excess N", poll as "--poll DURATION", poly as "--poly FILE", save as "--save FILE"
 }
 
 Goal is cli.Cli {
@@ -102,11 +103,16 @@ fn watch(path: Path, options: Watching) -> u8
     uses files, tasks, Clock, Random, Timer, Log.implement, Streams {
   with Output = Outlets.new(), Log = Logger {} {
     output.deliver_during(() => {
-      daemon.run(path, options.excess, options.poll, load_job(options.poly)) catch e {
+      {
+        job = load_job(options.poly)
+        core_file = choose_core_file(options.save, path, options.poly)
+        daemon.run(path, options.excess, options.poll, job, core_file)
+      } catch e {
         return report_trouble(match e {
           io.Error(failure) => failure.unquoted()
           daemon.CannotWatch(reason) => reason.message
           BadPolynomials(reason) => reason.message
+          CannotSave(reason) => reason.message
         })
       }
 

@@ -623,8 +623,12 @@ test "a mistyped name for the core is refused at the start" with scenarios {
       ("results/", "it's a folder"),
     )
 
-    expect run_command("count work --excess {each(1, 2)} --save {name}")
+    // A watcher that went on would write the stop file, or take it back.
+    (excess, stop) = each((1, none), (2, some("# enough relations to stop: earlier\n")))
+    if stop is some(text) { write_file("work/STOP", text) }
+    expect run_command("{each("count", "watch")} work --excess {excess} --save {name}")
       == CommandResult { exit_code: 2, stderr: "enough: can't save {name}: {reason}\n" }
+    expect read_file("work/STOP") == stop
   })
 }
 
@@ -637,7 +641,7 @@ test "the core isn't saved over a worker's file or the polynomials" with scenari
       ("./job.poly", "it has the polynomials"),
     )
 
-    expect run_command("count work --poly job.poly --excess 1 --save {name}")
+    expect run_command("{each("count", "watch")} work --poly job.poly --excess 1 --save {name}")
       == CommandResult { exit_code: 2, stderr: "enough: can't save {name}: {reason}\n" }
     expect read_file("work/a") == sieve_core and read_file("job.poly") == jobs.small
   })
@@ -661,5 +665,98 @@ test "count saves the whole core or nothing, whatever fails" with scenarios {
   files: List<(Str, [u8])> = [("work/a", mixed_a + mixed_b), ("out/core.txt", older)]
   scenarios.run(simulated_main, autostart: false, files: files, () => {
     scenarios.check_all_or_nothing("count work --excess 1 --save out/core.txt")
+  })
+}
+
+const saving_watch = "watch work --excess 1 --save out/core.txt"
+
+fn with_empty_folders(scene: fn()) {
+  files: List<(Str, [u8])> = [("work/.keep", ""), ("out/.keep", "")]
+  scenarios.run(simulated_main, autostart: false, files: files, () => {
+    remove_file("out/.keep")
+    scene()
+  })
+}
+
+test "watch saves the core each time that it writes the stop file, and only then" with scenarios {
+  with_empty_folders(() => {
+    watch = start_command(saving_watch)
+    write_file("work/a", "6: 3 2\n10: 2 5\n77: 7 11\n15: 3 5\n")
+    expect consistently(5s, () => not is_stopped() and saved_core() is none)
+
+    core = "6: 2 3\n10: 2 5\n15: 3 5\n4: 2^2\n"
+    write_file("work/b", "4: 2 2\n")
+    expect becomes_true(2s, () => is_stopped()) and saved_core() == core
+
+    remove_file("work/b")
+    expect becomes_true(2s, () => not is_stopped()) and saved_core() == core
+
+    next_core = core.replace("4: 2^2", "9: 3^2")
+    write_file("work/c", "9: 3 3\n")
+    expect becomes_true(2s, () => is_stopped()) and saved_core() == next_core
+
+    write_file("work/d", "25: 5 5\n")
+    expect consistently(15s, () => saved_core() == next_core) and watch.stderr() == ""
+    expect watch.stdout().lines().filter(line => not line.starts_with("files="))
+      == ["enough: wrote STOP", "no longer enough: removed STOP", "enough: wrote STOP"]
+    watch.signal(:kill)
+  })
+}
+
+test "watch saves a siever's lines in full" with scenarios {
+  with_empty_folders(() => {
+    write_file("job.poly", jobs.small)
+    write_file("work/a", "0,1::\n-124,1::93343\n3,1::\n-15,2::\n115,6::\n")
+    watch = start_command("{saving_watch} --poly job.poly")
+    expect becomes_true(2s, () => is_stopped()) and saved_core() == sieve_core
+    watch.signal(:kill)
+  })
+}
+
+test "a watcher that finds the stop file saves nothing while it stands" with scenarios {
+  with_older_core(() => {
+    write_file("work/STOP", each("stop, please\n", "# enough relations to stop: earlier\n"))
+    watch = start_command(saving_watch)
+    expect consistently(15s, () => saved_core() == older)
+
+    remove_file("work/STOP")
+    expect becomes_true(2s, () => is_stopped()) and saved_core() == mixed_core
+    watch.signal(:kill)
+  })
+}
+
+test "a save that fails doesn't hold up the stop file, and waits for the next" with scenarios {
+  with_empty_folders(() => {
+    watch = start_command(saving_watch)
+    expect becomes_true(2s, () => watch.stdout().starts_with("files=0"))
+
+    complaint = "enough: can't save out/core.txt: no such file or folder\n"
+    rename("out", "gone")
+    write_file("work/a", "4: 2 2\n")
+    expect becomes_true(2s, () => is_stopped()) and watch.stderr() == complaint
+
+    remove_file("work/STOP")
+    expect becomes_true(2s, () => is_stopped()) and watch.stderr() == complaint.repeat(2)
+
+    write_file("out/.keep", "")
+    write_file("work/b", "9: 3 3\n")
+    expect consistently(30s, () => saved_core() is none) and watch.exit_code() is none
+
+    remove_file("work/STOP")
+    expect becomes_true(2s, () => is_stopped()) and saved_core() == "4: 2^2\n9: 3^2\n"
+    watch.signal(:kill)
+  })
+}
+
+test "a disk that's too full for the core and the stop file is reported once" with scenarios {
+  with_older_core(() => {
+    set_disk_fault(:full)
+    watch = start_command(saving_watch)
+    expect consistently(30s, () => not is_stopped() and saved_core() == older)
+    expect watch.stderr().count("can't save out/core.txt: the disk is full") == 1
+
+    set_disk_fault(:ok)
+    expect becomes_true(11s, () => is_stopped()) and saved_core() == mixed_core
+    watch.signal(:kill)
   })
 }

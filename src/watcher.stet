@@ -1,5 +1,7 @@
 // Keeps the stop file in step with the relations in a folder.
 import io
+import system
+import ./core_file { CannotSave, CoreFile }
 import ./follower { Audit, Follower, Status }
 import ./output { Output }
 import ./polynomials { Polynomials }
@@ -7,13 +9,19 @@ import ./stop_file
 
 pub type Watcher {
   pub readonly needed_excess: Int,
+  pub readonly core_file: CoreFile?,
   follower: Follower,
   printed: Status? = none,
   saw_link: Bool = false,
+  save_failure: CannotSave? = none,  // what's been reported since the stop file was last written
 }
 
-pub fn Watcher.new(needed_excess: Int, take job: Polynomials? = none) -> Watcher {
-  Watcher { needed_excess, follower: Follower.new(job) }
+pub fn Watcher.new(
+  needed_excess: Int,
+  take job: Polynomials? = none,
+  take core_file: CoreFile? = none,
+) -> Watcher {
+  Watcher { needed_excess, core_file, follower: Follower.new(job) }
 }
 
 spec fn excess_in(seen: Status) -> Int { seen.counts.core_relations - seen.counts.core_primes }
@@ -86,12 +94,29 @@ pub fn Watcher.update(edit self, folder: io.Folder, audit: Audit) {
   status = @look(folder, :no_files)
   if @next_step(folder, status) != step { return }
 
+  // Saving the core can take a while too, so it's followed by one more look.
+  if step is :write and @core_file is not none {
+    @save_core()
+    if @next_step(folder, @look(folder, :no_files)) != step { return }
+  }
+
   if step is :write {
     stop_file.write(folder, status.summary())
+    @save_failure = none
     Output.print(:stop_file, "enough: wrote {stop_file.name}")
   } else {
     stop_file.take_back(folder)
     Output.print(:stop_file, "no longer enough: removed {stop_file.name}")
+  }
+}
+
+// The workers are told to stop even if this fails. If the stop file can't be written either, as on
+// a full disk, both are tried at every look.
+fn Watcher.save_core(edit self) {
+  file = @core_file else return
+  file.save(edit @follower) catch failure {
+    if @save_failure != failure { Log.line("enough: {system.unquoted_line(failure.message)}") }
+    @save_failure = failure
   }
 }
 
