@@ -760,3 +760,63 @@ test "a disk that's too full for the core and the stop file is reported once" wi
     watch.signal(:kill)
   })
 }
+
+test "whenever the watcher is killed, the core is whole, and comes before the stop file"
+    with scenarios {
+  with_older_core(() => {
+    operation = each(1..=200)
+    (watch, killed) = sim.pause_at_file_operation(
+      operation,
+      1m,
+      () => {
+        started = start_command(saving_watch)
+        wait(500ms)
+        started
+      },
+      caller => sim.kill(caller),
+    )
+
+    if operation == 200 { expect killed is none }  // So no operation was left out.
+    watch.signal(:kill)
+    expect saved_core() == mixed_core or saved_core() == older and not is_stopped()
+
+    next_run = start_command(saving_watch)
+    expect becomes_true(2s, () => is_stopped()) and saved_core() == mixed_core
+    next_run.signal(:kill)
+  })
+}
+
+test "a file that's withdrawn during a slow save doesn't stop the workers" with scenarios {
+  with_older_core(() => {
+    set_disk_fault(:slow(5s))
+    watch = start_command(saving_watch)
+    expect becomes_true(1m, () => saved_core() == mixed_core)
+
+    remove_file("work/b")
+    expect consistently(1m, () => not is_stopped())
+    watch.signal(:kill)
+  })
+}
+
+test "lines that arrive during a slow save don't hold up the stop file" with scenarios {
+  with_older_core(() => {
+    set_disk_fault(:slow(5s))
+    watch = start_command(saving_watch)
+    expect becomes_true(1m, () => saved_core() == mixed_core)
+
+    write_file("work/c", "9: 3 3\n")
+    expect becomes_true(1m, () => is_stopped()) and saved_core() == mixed_core
+    expect read_file("work/STOP") == "# enough relations to stop: {mixed_counts}"
+    watch.signal(:kill)
+  })
+}
+
+test "two runs can save to one file at the same time" with scenarios {
+  with_older_core(() => {
+    write_file("other/a", "9: 3 3\n")
+    scenarios.check_concurrent(
+      "count work --excess 1 --save out/core.txt",
+      "count other --excess 1 --save out/core.txt",
+    )
+  })
+}

@@ -553,3 +553,76 @@ test "whatever became of the files, a power cut can't keep the stop file and los
   Disk.restart(each(0, 1 + rng.below(1000)))
   expect work().exists("STOP") and Set.of(squares_on_disk(root)).has_all(Set.of(squares))
 }
+
+const older_core = "49: 7^2\n"
+
+fn saving_watcher(needed_excess: Int) -> Watcher {
+  io.make_folders("work")
+  io.save("core.txt", older_core)
+  Watcher.new(needed_excess, core_file: CoreFile.new("core.txt", "work"))
+}
+
+test "a stop file that outlasts a power cut has the whole core with it" {
+  var watcher = saving_watcher(1)
+  append_unsynced("a", three + fourth)
+  changes = each(0..=30)
+  Disk.power_loss_after = changes
+  _ = watcher.update(io.Folder.open_to_edit("work"), :no_files) catch _ {}
+  Disk.restart(each(0..10))
+  if changes == 30 { expect io.exists("work/STOP") }  // So no change was left out.
+
+  saved = io.read_text("core.txt")
+  expect saved == three + fourth or saved == older_core and not io.exists("work/STOP")
+}
+
+test "a disk that fills during the save keeps the older core, and has room for the stop file" {
+  var watcher = saving_watcher(1)
+  work().save("a", List.filled_by(300, n => model.line_for((n + 1) * (n + 1))).join(""))
+  Fs.free_bytes = each(100, 1000, 4096)
+  expect watcher.stops() and io.read_text("core.txt") == older_core
+  expect Log.lines == ["enough: can't save core.txt: the disk is full"]
+}
+
+test "a file that's emptied during the audit isn't saved" {
+  var watcher = saving_watcher(1)
+  work().save("z", "#\n{three}{padding}")
+  expect not watcher.stops()
+
+  work().save("a", fourth)
+  spoil_z()
+  with Log = meddler("a", "") { expect not watcher.stops() }
+  expect io.read_text("core.txt") == older_core
+}
+
+type SmallValue = Int where 1 <= it <= 40
+type Delivery = append(List<SmallValue>) | withdraw
+
+test "each stop comes with the model's core, in the order first seen, and nothing else is saved" (
+  history: List<(Bool, Delivery)>,
+) {
+  needed = each(1, 3)
+  var watcher = saving_watcher(needed), held = Map<Text, List<Int>>(), seen = Set<Int>()
+  var expected: List<Int> = [49], was_enough = false
+  for (is_first, delivery) in history {
+    name = if is_first { "a" } else { "b" }
+    match delivery {
+      :append(values) => for value in values {
+        append_unsynced(name, model.line_for(value))
+        held.get_or_insert(name, []).push(value)
+        seen.add(value)
+      }
+      :withdraw => {
+        work().remove(name)
+        held[name] = []
+      }
+    }
+
+    core = model.core_of(held.values().flat_map(values => values))
+    is_enough = core.size - model.count_primes(core) >= needed
+    if is_enough and not was_enough { expected = seen.keys().filter(value => core.has(value)) }
+    was_enough = is_enough
+    expect watcher.stops() == is_enough
+    expect io.read_text("core.txt").lines().map(line => line.cut(':').0.to_int())
+      == expected.map(value => some(value))
+  }
+}
