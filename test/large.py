@@ -7,10 +7,12 @@ import itertools
 import math
 import os
 import random
+import shutil
 import subprocess
 import sys
 import time
 from collections import Counter
+from pathlib import Path
 
 COUNT = int(sys.argv[1]) if len(sys.argv) > 1 else 200_000
 FILES = 8
@@ -66,6 +68,24 @@ def deliver(number, values, relations):
         file.writelines(f"{value}: {' '.join(map(str, relations[value]))}\n" for value in values)
 
 
+def expect_saves(program, printed):
+    """The second watcher has a folder of its own, since the first holds the lock on work."""
+    subprocess.check_call([program, "count", "work", "--excess", "1", "--save", "counted"])
+    assert Path("counted").read_text().splitlines() == printed
+
+    shutil.copytree("work", "again", ignore=shutil.ignore_patterns("STOP"), copy_function=os.link)
+    watcher = subprocess.Popen([program, "watch", "again", "--excess", "1", "--save", "watched"])
+    try:
+        deadline = time.monotonic() + max(120, COUNT // 2000)
+        while not os.path.exists("again/STOP"):
+            assert time.monotonic() < deadline, "STOP never came"
+            time.sleep(0.001)
+    finally:
+        watcher.kill()
+        watcher.wait()
+    assert Path("watched").read_text().splitlines() == printed
+
+
 def main():
     relations = make_relations()
     values = list(relations)
@@ -87,6 +107,7 @@ def main():
         printed = subprocess.check_output([program, "core", "work"], text=True).splitlines()
         print(f"{COUNT} relations, {len(core)} in the core, {time.monotonic() - start:.1f} s")
         assert sorted(int(line.split(":")[0]) for line in printed) == sorted(core)
+        expect_saves(program, printed)
 
         for number in (7, 6):
             os.remove(f"work/{number}")
