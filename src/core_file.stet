@@ -24,6 +24,8 @@ pub fn CoreFile.new(take path: Path, take folder: Path, poly: Path? = none) -> C
 
 // Replaces the file all at once, with the lines that `core` would print.
 pub fn CoreFile.save(self, edit follower: Follower) {
+  claim if succeeds { io.save_with returned _ }
+
   @check_place()  // A link may have changed since the start.
   io.save_with(@path, add => follower.each_in_core(text => add("{text}\n"))) catch failure {
     fail @refusal("{failure.reason}")

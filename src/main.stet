@@ -86,6 +86,27 @@ claim before Follower.catch_up(follower, _, _) {
   last load_job returned job and follower.job == job
 }
 
+// The only other file that's changed is the one that `--save` names, and it's replaced all at once.
+claim before io.save_with(path, _, _) {
+  any cli.read<Command> returned command {
+    save_of(command) is some(file) and identical(path, file.path())
+  }
+}
+
+claim never uses io.save_with except [CoreFile.save]
+claim never uses CoreFile.save except [count, Watcher.update]
+
+// A watcher that's asked to save has been given a file, and its name was checked before any look.
+claim before Watcher.update(watcher, _, _) {
+  any cli.read<Command> returned command {
+    (watcher.core_file is none) == (save_of(command) is none)
+  }
+}
+
+claim before Follower.catch_up(_, _, _) {
+  any cli.read<Command> returned command { save_of(command) is none or CoreFile.new returned _ }
+}
+
 claim never uses files except [
   files.read,
   io.Folder.open_to_edit,
@@ -139,6 +160,15 @@ fn count(path: Path, goal: Goal) -> u8 {
       }
   }
 
+  // It saves if that would be the answer, and at no other time.
+  claim if succeeds and result == 0 and goal.save is not none { CoreFile.save returned _ }
+  claim before CoreFile.save(_, follower) {
+    last Follower.survey returned seen
+      and follower.has_counts(seen.counts)
+      and follower.problems.is_empty()
+      and seen.counts.core_relations - seen.counts.core_primes >= goal.excess
+  }
+
   var follower = Follower.new(load_job(goal.poly))
   core_file = choose_core_file(goal.save, path, goal.poly)
   status = follower.survey(io.Folder.open_to_read(path))
@@ -177,6 +207,14 @@ spec fn poly_of(command: Command) -> cli.File? {
     :watch(_, options) => options.poly
     :count(_, goal) => goal.poly
     :core(_, options) => options.poly
+  }
+}
+
+spec fn save_of(command: Command) -> cli.File? {
+  match command {
+    :watch(_, options) => options.save
+    :count(_, goal) => goal.save
+    :core(_, _) => none
   }
 }
 

@@ -34,7 +34,7 @@ spec fn was_confirmed() -> Bool {
 }
 
 pub fn Watcher.update(edit self, folder: io.Folder, audit: Audit) {
-  claim @needed_excess == old @needed_excess
+  claim @needed_excess == old @needed_excess and identical(@core_file, old @core_file)
 
   claim before stop_file.write(_, _) {
     last Follower.catch_up returned seen and excess_in(seen) >= old @needed_excess
@@ -53,6 +53,22 @@ pub fn Watcher.update(edit self, folder: io.Folder, audit: Audit) {
   }
 
   claim before stop_file.take_back(_) { was_confirmed() and last stop_file.inspect returned :ours }
+
+  // A save is over before the stop file appears. It's of a core that has enough, and it's never
+  // begun while there's a stop file.
+  claim before stop_file.write(_, _) {
+    old @core_file is none or CoreFile.save returned _ or CoreFile.save failed _
+  }
+
+  claim before CoreFile.save(_, follower) {
+    last Follower.catch_up returned seen
+      and follower.has_counts(seen.counts)
+      and excess_in(seen) >= old @needed_excess
+  }
+
+  claim before CoreFile.save(_, _) {
+    was_confirmed() and last stop_file.inspect returned :missing and stop_file.write never called
+  }
 
   // It always looks, and it has to change the stop file unless something that it saw says not to.
   claim if succeeds {
