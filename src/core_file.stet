@@ -26,11 +26,19 @@ pub fn CoreFile.new(take path: Path, take folder: Path, poly: Path? = none) -> C
 pub fn CoreFile.save(self, edit follower: Follower) {
   claim if succeeds { io.save_with returned _ }
 
+  // The lines are the whole core, in order.
+  claim if succeeds { add_line.calls.size == (old follower).useful_texts().size }
+  claim before add_line(text, _) {
+    (old follower).useful_texts().get(add_line.calls.size) == text
+  }
+
   @check_place()  // A link may have changed since the start.
-  io.save_with(@path, add => follower.each_in_core(text => add("{text}\n"))) catch failure {
+  io.save_with(@path, add => follower.each_in_core(text => add_line(text, add))) catch failure {
     fail @refusal("{failure.reason}")
   }
 }
+
+fn add_line(text: Str, add: fn([u8]) fails io.Error) { add("{text}\n") }
 
 // Among the workers' files the core could replace one of them, or the stop file. It would also
 // count as a copy, and so keep withdrawn relations alive.
