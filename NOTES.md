@@ -17,7 +17,7 @@
 11. The file that `--save` names is never seen half-written, even after a kill or a full disk.
 12. What's saved there is a whole core, with at least the excess that was asked for.
 13. Unless the save fails, that file is complete before the watcher's stop file appears. A save that fails never holds back the stop file.
-14. Without `--save`, the option costs nothing.
+14. A run without `--save` saves no core, and does no work for one.
 
 ## Other rules
 - Without `--poly`, a line is verified against itself. The number that's being factored isn't known, so a sound line from another job counts.
@@ -42,8 +42,8 @@
 - The watcher looks at most once a second, apart from confirming a change to the stop file.
 - If a look or a change to the stop file fails, the watcher says so and tries again. It exits with 2 if its folder is removed or replaced, or if another watcher holds the folder's flock.
 - A withdrawn relation's memory isn't freed until the watcher ends.
-- The watcher saves the core that the stop file's counts describe, in the order in which this run first saw the relations. What arrives or is withdrawn during the save doesn't change either.
+- The watcher saves the core that the stop file's counts describe. What arrives or is withdrawn during the save doesn't change either.
 - If there's no longer enough when the save ends, or the stop file can't be written, the saved core stays with no stop file. Each new try at the stop file saves again, and a save that keeps failing in the same way is reported once.
 - `count` saves before it prints, so the core is saved even if the counts are then lost.
-- `--save` follows a link, and replaces the file that it leads to. It refuses the polynomials' file, and a name that can't be looked up. A folder that can't be written to, a pipe or a device only fails when the core is saved.
+- `--save` follows a link, and replaces the file that it leads to. A name that can't be looked up is refused at the start. A folder that can't be written to, a pipe or a device only fails when the core is saved.
 - A signal during a save can leave a hidden temporary file, which the next save removes. If a disk fails just as the new core takes the old one's name, the save is reported as failed, and the file may be either.

@@ -6,8 +6,8 @@
 
 | Command | What it does |
 |-|-|
-| `enough watch FOLDER [--excess N] [--poll DURATION] [--poly FILE]` | Prints the counts as they change, and keeps FOLDER/STOP there while the core has at least N more relations than primes (64 by default). It runs until it gets a signal. |
-| `enough count FOLDER [--excess N] [--poly FILE]` | Prints the counts once, and exits with 0 if there's enough, or else 1. |
+| `enough watch FOLDER [--excess N] [--poll DURATION] [--poly FILE] [--save FILE]` | Prints the counts as they change, and keeps FOLDER/STOP there while the core has at least N more relations than primes (64 by default). It runs until it gets a signal. |
+| `enough count FOLDER [--excess N] [--poly FILE] [--save FILE]` | Prints the counts once, and exits with 0 if there's enough, or else 1. |
 | `enough core FOLDER [--poly FILE]` | Prints the useful relations. Save them outside FOLDER, or they count as one more copy. |
 
 Exit code 2 means trouble, such as a wrong option or something that `count` or `core` couldn't read. If their output can't be written, the code is 101 in place of 0.
@@ -30,6 +30,24 @@ Here four workers factor random numbers until they're told to stop:
 The watcher prints lines like this one, where `relations` counts the distinct ones, and `core` and `primes` are what pruning leaves:
 
     files=4 rejected=0 relations=2400 core=267 primes=186 excess=81
+
+## Saving the core
+With `--save FILE`, the core is ready when STOP appears, so nothing has to read the files again. FILE gets the core as `core` prints it, with or without `--poly`, in the order that this run first saw the relations. Here a script waits for workers like those above:
+
+    mkdir -p work out
+    tmp/enough watch work --save out/core.txt &
+    watcher=$!
+    until [ -e work/STOP ]; do sleep 1; done
+    wc -l out/core.txt   # the matrix step goes here
+    kill $watcher
+
+- `watch` saves each time that it writes STOP, just before it does. FILE stays as it is when STOP is taken back, and while a STOP that was there already stands.
+- `count` saves if it has found enough and could read everything, as in `tmp/enough count work --save out/core.txt && wc -l out/core.txt`.
+- An older FILE is replaced all at once, so the disk needs room for both.
+
+FILE is refused at the start if its folder doesn't exist, or if it's a folder or the polynomials' file. So is a name in FOLDER that isn't hidden, where the core could replace a worker's file, and would keep withdrawn relations counting. The exit code is then 2, and STOP stays as it is.
+
+If the save itself fails, as on a full disk, standard error says why, and any older FILE stays. `count` then prints its counts and exits with 2. `watch` writes STOP all the same, and doesn't try again until it next writes STOP. So STOP alone doesn't show that FILE is this run's: remove an older one first, and have the script check that it's there.
 
 ## Relations
 A line has a value of any sign, a colon and the value's primes, in any order. These two are the same relation:
@@ -105,7 +123,7 @@ Each proof is about calls that return, so none rules out a panic or running out 
 **The core** (src/pool.stet, src/pruning.stet)
 - After any additions and withdrawals, the core is exactly what pruning the files' relations from scratch gives, going by the primes that each has to an odd power and its sign, or with `--poly` by its ideals. The counts of relations, of those in the core and of their primes or ideals are right.
 - Adding a relation that a file already has changes neither the count nor the core. Withdrawing a file leaves what every other file has.
-- `core` prints exactly that core. `count` exits with 0 exactly if the core has the excess that was asked for, and no file was found unreadable (src/main.stet).
+- `core` prints exactly that core. `count` exits with 0 exactly if the core has the excess that was asked for, no file was found unreadable, and no save failed (src/main.stet).
 
 **A look at the folder** (src/follower.stet)
 - Afterward, only the files that it came to and read have relations that count, and it returns the counts of those relations.
@@ -115,8 +133,13 @@ Each proof is about calls that return, so none rules out a panic or running out 
 - It's written only if the latest look found the excess that the command line asked for, and so did an audit whose files were then synced. It's removed only if the latest look found less, and the file was last read with the watcher's mark at its start.
 - Before either, the watcher has asked for an audit of every file, and then taken a quick look.
 - The sync is asked for every file that counts, whatever is in it, by its recorded name. Each time a file is read, the name that it was opened by is recorded (src/follower.stet).
-- Each round of the watcher writes it, if all of that round's looks find enough and no stop file. It removes it, if they all find too little and the watcher's own file. The only exception is a round in which a file operation fails.
-- The program changes no file but STOP, which it saves by way of a hidden temporary file.
+- Each round of the watcher writes it, if all of that round's looks find enough and no stop file. It removes it, if they all find too little and the watcher's own file. The only exception is a round in which a file operation fails, and a failed save of the core isn't one.
+- The program changes no file but STOP and the one that `--save` names. It saves each by way of a hidden temporary file.
+
+**The saved core** (src/core_file.stet, src/watcher.stet, src/main.stet)
+- A save is handed every relation of the core, in order, and no other. It's only begun if that core has the excess that the command line asked for.
+- With `--save`, the watcher only writes STOP once that round's save has worked or failed. It only begins one after an audit, and if it has just found no STOP.
+- With `--save`, `count` only exits with 0 if it has saved, and it doesn't save if a file was found unreadable.
 
 **The watcher's output** (src/backlog.stet, src/main.stet)
 - Nothing that `watch` calls can reach the ordinary ways to print and log, which wait for their reader. The compiler checks that.
@@ -127,6 +150,7 @@ Each proof is about calls that return, so none rules out a panic or running out 
 - The test of primality. That equal values, or equal pairs, are one relation depends on it.
 - Finding every file, and noticing that one has grown, or has been renamed, rewritten or made unreadable, whether by a quick look or an audit. The tests compare random changes with a slow model, move files about during a look, and try two disks, times that were put back and a coarse clock.
 - That the rounds keep coming, and on time, that a sync reaches the folders above each file, and that the stop file is right after a full disk, a kill or a power cut. The tests cut the power after random writes, moves, copies and removals.
+- Which names `--save` refuses, that each relation is written as a line, and that FILE is whole after a kill, a power cut, a full disk or two saves at once.
 - That the watcher's own writes never wait, that lines arrive whole and in order, that a reader catches up, and the warnings about dropped lines and a link named STOP.
 - The defaults, and the wording of the counts.
-- The built program, with real workers at once (test/watch.sh), with stalled and closed pipes and terminals (test/output.py), and against a separate model on 200,000 relations (test/large.py) and on a 23-digit job for the number field sieve (test/sieve.py). A network disk hasn't been tried.
+- The built program, with real workers at once (test/watch.sh), with stalled and closed pipes and terminals (test/output.py), saving to real folders and links (test/save.sh), and against a separate model on 200,000 relations (test/large.py) and on a 23-digit job for the number field sieve (test/sieve.py). A network disk hasn't been tried.
