@@ -107,50 +107,56 @@ Ideals take the place of primes, in pruning and in `primes=`. A prime p of the r
 On four cores, a million lines of a 100-digit job of degree 5 take 4.5 s and 420 MB to load.
 
 ## What's proved
-Each proof is about calls that return, so none rules out a panic or running out of memory.
+These limits apply throughout:
+- No proof rules out a panic, or running out of memory.
+- The proofs start from the numbers in a line or in the polynomials' file, once they've been read.
+- "Prime" means that a number passes the program's test of primality, which is only tested.
 
-**Relations** (src/relations.stet). These start from a line's value and factors, once they've been read.
-- Every line is checked as it arrives. The check passes exactly if each factor passes the test of primality, and they multiply to the value's magnitude.
-- A relation's text has the line's value and the line's power of each prime. It's the same however the factors were ordered or grouped.
+A *look* is one pass over the folder, to read what's new. An *audit* is a look that also reads the old lines again, to find edits. To *sync* a file is to flush it to the disk.
 
-**A siever's lines** (src/polynomials.stet, src/sieve_lines.stet, src/factoring.stet, src/ideals.stet, src/follower.stet). These start from the numbers in FILE and in a line, once they've been read. "Prime" means that a number passes the test of primality.
-- The polynomials are accepted exactly if n, d, Y1 and the value at a = −Y0, b = Y1 are as above. FILE is the one on the command line, it's loaded once, and the folder isn't looked at unless it was accepted (src/main.stet).
-- Every line is checked as it arrives, and only relations that are true of those polynomials count. Each has a coprime pair with b positive, and each side's list has ascending primes that multiply to that value's magnitude.
-- Those lists have all that the line listed, and nothing else above 1,000. That every true line is accepted is only tested.
-- Two relations are the same exactly if their pairs are, provided that no composite number passes the test of primality.
-- A relation needs partners for just the ideals that it has to an odd power. Two pairs only share an algebraic ideal if they have the same ratio modulo its prime, and the two sides share none.
+**Relations without `--poly`** (src/relations.stet)
+- The check on a line passes exactly if each factor is prime, and they multiply to the value without its sign. That every line goes through this check is only tested.
+- A line that passes keeps its value, and its power of each prime. It's spelled the same way however its factors were ordered or grouped.
 
-**The core** (src/pool.stet, src/pruning.stet)
-- After any additions and withdrawals, the core is exactly what pruning the files' relations from scratch gives, going by the primes that each has to an odd power and its sign, or with `--poly` by its ideals. The counts of relations, of those in the core and of their primes or ideals are right.
-- Adding a relation that a file already has changes neither the count nor the core. Withdrawing a file leaves what every other file has.
-- `core` prints exactly that core. `count` exits with 0 exactly if the core has the excess that was asked for, no file was found unreadable, and no save failed (src/main.stet).
+**A siever's lines** (src/polynomials.stet, src/sieve_lines.stet, src/factoring.stet, src/ideals.stet, src/follower.stet, src/main.stet)
+- The polynomials are accepted exactly if they meet the conditions above. They're read once, from the file that `--poly` names, and there's no look unless they were accepted.
+- Every line is checked as it arrives, and only relations that are true of those polynomials count. Each has a coprime pair with b positive, and each side's list has ascending primes that multiply to that side's value without its sign. That every true line is accepted is only tested.
+- Those lists have every prime that the line listed, and no other above 1,000.
+- Two relations are the same exactly if their pairs are, provided that no composite number passes for a prime.
+- A relation needs partners for just the ideals that it has to an odd power. Two pairs only share an algebraic ideal if they have the same a/b modulo its prime, and the two sides share none.
 
-**A look at the folder** (src/follower.stet)
-- Afterward, only the files that it came to and read have relations that count, and it returns the counts of those relations.
-- Reading one file never changes what another has, and a file that's read only loses relations if it's found to have been rewritten. Files are told apart by device and inode.
+**The core** (src/pool.stet, src/pruning.stet, src/main.stet)
+- After any additions and withdrawals, the core is exactly what pruning the files' relations from scratch gives. The counts `relations`, `core` and `primes` are right.
+- Adding a relation that some file already has changes neither the count nor the core. Withdrawing a file leaves what every other file has.
+- `core` prints exactly that core.
+- If `count` gets as far as printing its counts, it exits with 0 exactly if the core has enough, no file was found unreadable, and no save failed. That it gets that far, and that it goes by the command line's `--excess`, is only tested.
 
-**The stop file** (src/watcher.stet, src/stop_file.stet, src/main.stet)
-- It's written only if the latest look found the excess that the command line asked for, and so did an audit whose files were then synced. It's removed only if the latest look found less, and the file was last read with the watcher's mark at its start.
-- Before either, the watcher has asked for an audit of every file, and then taken a quick look.
-- The sync is asked for every file that counts, whatever is in it, by its recorded name. Each time a file is read, the name that it was opened by is recorded (src/follower.stet).
-- Each round of the watcher writes it, if all of that round's looks find enough and no stop file. It removes it, if they all find too little and the watcher's own file. The only exception is a round in which a file operation fails, and a failed save of the core isn't one.
-- The program changes no file but STOP and the one that `--save` names. It saves each by way of a hidden temporary file.
+**A look** (src/follower.stet)
+- After a look, only the files that it found and could read count, and the counts are those of their relations.
+- Reading one file never changes what another has. A file that's read only loses relations if it's found to have been rewritten.
+
+**The stop file** (src/watcher.stet, src/stop_file.stet, src/follower.stet, src/main.stet)
+- STOP is written only if an audit found the excess that the command line asked for, the files were then synced, and the latest look still found that excess.
+- The sync is asked for every file that counts, by the name that it had when it was last read. So a file that's moved or replaced after that can miss it.
+- STOP is removed only after an audit, if the latest look found too little, and if it has just been read and begins as the watcher's own does.
+- If the watcher keeps finding enough and no STOP, it writes STOP. If it keeps finding too little and its own STOP, it removes it. Only a failed file operation can prevent that, and a failed save of the core can't.
+- The program changes no file but STOP and the one that `--save` names. It writes each by way of a hidden temporary file.
 
 **The saved core** (src/core_file.stet, src/watcher.stet, src/main.stet)
-- A save is handed every relation of the core, in order, and no other. It's only begun if that core has the excess that the command line asked for.
-- With `--save`, the watcher only writes STOP once that round's save has worked or failed. It only begins one after an audit, and if it has just found no STOP.
+- A save is given every relation of the core and no other, and only begins if that core has enough. It's the core from the look just before the save, so it can have relations that are withdrawn while the save runs.
+- With `--save`, the watcher only writes STOP once it has just saved, or tried to and failed. It only saves after an audit, and if it has just found no STOP.
 - With `--save`, `count` only exits with 0 if it has saved, and it doesn't save if a file was found unreadable.
 
 **The watcher's output** (src/backlog.stet, src/main.stet)
-- Nothing that `watch` calls can reach the ordinary ways to print and log, which wait for their reader. The compiler checks that.
-- The lines that wait for a reader stay within their limit, or are down to one on each topic. None is dropped while there's room, and the latest counts and the latest line about STOP never are.
+- `watch` never uses the ordinary ways to print and log, which wait for their reader. The compiler checks that.
+- The lines that are held for a reader stay within their limit, or are down to the latest of each kind. A new line pushes none out while there's room, and never the latest counts or the latest line about STOP. That held lines then reach the reader is only tested.
 
 ## What's only tested
-- Splitting a file into finished lines, reading the numbers in a line or in the polynomials' file, and handing each accepted line to the pool.
+- Splitting a file into finished lines, reading the numbers in a line or in the polynomials' file, and counting every line that's accepted.
 - The test of primality. That equal values, or equal pairs, are one relation depends on it.
-- Finding every file, and noticing that one has grown, or has been renamed, rewritten or made unreadable, whether by a quick look or an audit. The tests compare random changes with a slow model, move files about during a look, and try two disks, times that were put back and a coarse clock.
-- That the rounds keep coming, and on time, that a sync reaches the folders above each file, and that the stop file is right after a full disk, a kill or a power cut. The tests cut the power after random writes, moves, copies and removals.
-- Which names `--save` refuses, that each relation is written as a line, and that FILE is whole after a kill, a power cut, a full disk or two saves at once.
+- Finding every file, and noticing that one has grown, or has been renamed, rewritten or made unreadable, whether by a look or an audit. The tests compare random changes with a slow model, move files about during a look, and try two disks, times that were put back and a coarse clock.
+- That the looks keep coming, and on time, that a sync reaches the folders above each file, and that the stop file is right after a full disk, a kill or a power cut. The tests cut the power after random writes, moves, copies and removals.
+- Which names `--save` refuses, that each relation is written as a line, in the order first seen, and that FILE is whole after a kill, a power cut, a full disk or two saves at once.
 - That the watcher's own writes never wait, that lines arrive whole and in order, that a reader catches up, and the warnings about dropped lines and a link named STOP.
 - The defaults, and the wording of the counts.
 - The built program, with real workers at once (test/watch.sh), with stalled and closed pipes and terminals (test/output.py), saving to real folders and links (test/save.sh), and against a separate model on 200,000 relations (test/large.py) and on a 23-digit job for the number field sieve (test/sieve.py). A network disk hasn't been tried.
