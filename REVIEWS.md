@@ -45,3 +45,52 @@ In a scratch copy, `stet prove` still passed with all four of these slips, so I 
 - `count` is handed an excess of 1, whatever the command line says.
 - `count` gives up on any folder with more than five files.
 - The lines that are held for a reader are all thrown away when it stalls.
+
+## 2027-01-09, second review, at 86fbc0d
+I looked where the review above didn't, and found three more bugs, each in an uncommon case. I saw no lost data or panic. The code hasn't changed since that review, so its two bugs are still open.
+
+### Bugs
+**1. `watch .` keeps running after its folder is removed or replaced, and never writes STOP.**
+
+    mkdir work
+    (cd work; enough watch . --excess 1) &
+    sleep 1; rm -r work; mkdir work; echo '4: 2 2' > work/a
+
+- Right: it says that the folder was removed or replaced, and exits with 2, as NOTES.md says. It does that if the folder is given as `../work` or by its full path.
+- Seen: one line, `will try again: .: no such file or folder`. After 40 s it was still running, and there was no STOP.
+- With `mv work old` in place of `rm -r work`, it gives no message at all. Nor does `cd job; enough watch work` when job is moved away and job/work is made again. So a user who starts a job afresh has a watcher that looks alive, and workers that never stop.
+
+**2. After one failed sync of FOLDER, the watcher never writes STOP, though the disk works again.** Here strace makes the first sync fail, and no other:
+
+    mkdir work; echo '4: 2 2' > work/a
+    strace -f -o /dev/null -e inject=fsync:error=ENOSPC:when=1 enough watch work --excess 1 --save core.txt
+
+- Right: core.txt and STOP appear at the next look. NOTES.md says that the watcher tries again, and rule 5 that the workers are told once there's enough. If it can't recover, it should exit with 2.
+- Seen: one line, `will try again: work: the disk is full`, and neither file after 30 s. With EIO and `--poll 1s`, there was no STOP after 44 more tries, in which no call to sync failed, and new relations didn't help. A new watcher wrote STOP at once.
+- It does recover if the sync that fails is of a worker's file or a subfolder, or if FOLDER has 40 files.
+
+**3. A removed file's relations can keep counting for ten minutes, if a new file is much like it.** On ext4, where work/b gets the inode that work/a had:
+
+    mkdir work; seq 1000 1100 | factor > common
+    (echo '4: 2 2'; cat common) > work/a
+    enough watch work --excess 29 &
+    sleep 2; rm work/a; (echo '# none'; cat common; echo '# end') > work/b
+
+- Right: STOP goes at the next look, since no file has `4: 2 2` (SPEC.md, and rule 3). `count` gives `relations=101` and `excess=28`, and exits with 1. README.md allows ten minutes only for an edit in the middle of a file that also grows, and no file was edited.
+- Seen: the counts stayed at `relations=102` and `excess=29`, and STOP stood for 598 s, with no warning. You may prefer to accept this as part of that limit.
+
+### For the owner to decide
+- **A failed sync of a worker's file only delays STOP by one look.** The second sync succeeded, and STOP appeared. Linux can report success then for data that it failed to write, so rule 7 may not hold after a disk error. I didn't see relations lost.
+- **An older FILE that the user may not write isn't replaced,** even in a folder that they can write to. With mode 444, or a colleague's file of mode 644, nothing is said at the start. The save fails with `access is denied`, and STOP appears beside the older core.
+- **A FOLDER that the watcher can't write to isn't reported until there's enough,** which may be days later. It then says `will try again` once, and the workers go on.
+- **`watch` can't be used on a disk that refuses `flock` or `fsync`.** Without the first, it exits with 2 at the start. Without the second, it only fails once there's enough, and writes no STOP. I simulated both with strace.
+
+### What I tried
+All of it was on the built program.
+- Failing disks: about 600 runs of `count --save` and `watch --save`, with an error injected at each open, listing, read, sync, rename and close in turn, or with a call missing altogether. FILE was always the older one or a whole core.
+- Permissions, as root without its capabilities: other users' files and folders, sticky, read-only and unlistable folders, and a leased file.
+- inotify alone, with `--poll 1h`: files held open, a worker that never pauses, subfolders that are swapped, hidden or made again, a burst of 40,000 new files, and files that are preallocated or cut under their writer.
+- FOLDER as a link that's changed, or under a parent that's moved; some fifty odd names for it and its files; the edges of each option; and some fifty odd lines, with and without `--poly`.
+- Size: 40,000 subfolders that are renamed, moved out and removed (4 s at most to catch up); a chain of two million relations that one line makes or breaks (3 s), and twelve copies of it (24 s); and an 8 GB sparse file beside 350 MB of junk (16 s).
+- README.md's three examples. By Gaussian elimination, each core had at least as many dependencies as its excess.
+- Not tried: a real power cut, full disk or network disk. The issue left out the check of what's called proved.
