@@ -725,6 +725,47 @@ test "a watcher that finds the stop file saves nothing while it stands" with sce
   })
 }
 
+test "a watcher that starts beside an earlier stop file saves the core once" with scenarios {
+  with_empty_folders(() => {
+    write_file("work/a", "4: 2 2\n")
+    earlier = start_command(each(saving_watch, "watch work --excess 1"))
+    expect becomes_true(2s, () => is_stopped())
+    earlier.signal(:kill)
+    stop = read_file("work/STOP")
+
+    core = "4: 2^2\n9: 3^2\n25: 5^2\n"
+    write_file("work/a", "4: 2 2\n9: 3 3\n25: 5 5\n")
+    watch = start_command("watch work --excess 3 --save out/core.txt")
+    expect consistently(2s, () => read_file("work/STOP") == stop) and saved_core() == core
+
+    write_file("work/a", "4: 2 2\n9: 3 3\n25: 5 5\n49: 7 7\n")
+    expect consistently(15s, () => read_file("work/STOP") == stop and saved_core() == core)
+    expect not watch.stdout().contains("STOP") and watch.stderr() == ""
+    watch.signal(:kill)
+  })
+}
+
+test "a save that fails beside an earlier stop file is reported, and waits for the next"
+    with scenarios {
+  with_older_core(() => {
+    write_file("work/STOP", "# enough relations to stop: earlier\n")
+    main_host().edit_disk(disk => {
+      if each(false, true) { disk.failing_syncs = 1 } else { disk.free_bytes = 0 }
+    })
+
+    watch = start_command(saving_watch)
+    expect becomes_true(2s, () => watch.stderr().contains("can't save out/core.txt: "))
+
+    main_host().edit_disk(disk => { disk.free_bytes = 1_000_000 })
+    expect consistently(30s, () => saved_core() == older)
+    expect watch.stderr().count("can't save") == 1
+
+    remove_file("work/STOP")
+    expect becomes_true(2s, () => is_stopped()) and saved_core() == mixed_core
+    watch.signal(:kill)
+  })
+}
+
 test "a save that fails doesn't hold up the stop file, and waits for the next" with scenarios {
   with_empty_folders(() => {
     watch = start_command(saving_watch)
