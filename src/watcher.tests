@@ -626,3 +626,53 @@ test "each stop comes with the model's core, in the order first seen, and nothin
       == expected.map(value => some(value))
   }
 }
+
+type Goal = Int where 1 <= it <= 4
+type Turn = find_square | lose_square | restart(Goal, saves: Bool) | clear_stop | stop_by_hand
+
+// Each run begins as README.md's script does, by removing the older core.
+test "whatever earlier runs left, a script goes on when it has enough, and with its own core" (
+  turns: List<Turn>,
+) {
+  var watcher = Watcher.new(1), squares = List<Int>(), is_by_hand = false
+  var expected: List<Int>? = none, has_saved = false
+  for at, turn in turns {
+    match turn {
+      :find_square => {
+        work().save("{at.zero_pad(4)}", model.line_for((at + 2) * (at + 2)))
+        squares.push((at + 2) * (at + 2))
+      }
+      :lose_square => if squares.pop() is some(square) {
+        work().remove((square.isqrt() - 2).zero_pad(4))
+      }
+      :restart(goal, saves) => {
+        watcher = if saves { saving_watcher(goal) } else { Watcher.new(goal) }
+        io.remove("core.txt")
+        expected = none
+        has_saved = false
+      }
+      :clear_stop => {
+        work().remove("STOP")
+        is_by_hand = false
+        has_saved = false
+      }
+      :stop_by_hand => {
+        work().save("STOP", "stop, please\n")
+        is_by_hand = true
+      }
+    }
+
+    is_enough = squares.size >= watcher.needed_excess
+    if is_enough and not is_by_hand and not has_saved and watcher.core_file is not none {
+      expected = squares
+    }
+
+    has_saved = is_enough
+    stop = Fs.files.get("work/STOP").map(bytes => copy bytes)
+    expect watcher.stops() == (is_enough or is_by_hand)
+    if is_enough and stop is some(bytes) { expect work().read("STOP") == bytes }
+
+    saved = Fs.files.get("core.txt").map(bytes => bytes.utf8_lossy())
+    expect saved.map(text => text.lines().filter_map(line => line.cut(':').0.to_int())) == expected
+  }
+}
