@@ -42,7 +42,8 @@
 - The watcher looks at most once a second, apart from confirming a change to the stop file.
 - If a look or a change to the stop file fails, the watcher says so and tries again. It exits with 2 if its folder is removed or replaced, or if another watcher holds the folder's flock.
 - A withdrawn relation's memory isn't freed until the watcher ends.
-- The watcher saves the core that the stop file's counts describe. What arrives or is withdrawn during the save doesn't change either.
+- When it writes the stop file, the watcher saves the core that its counts describe. What arrives or is withdrawn during the save doesn't change either.
+- The save beside an earlier watcher's stop file prints nothing, and syncs no worker's file. If there's too little at first, but that stop file can't be removed, the save is made once there's enough.
 - If there's no longer enough when the save ends, or the stop file can't be written, the saved core stays with no stop file. Each new try at the stop file saves again, and a save that keeps failing in the same way is reported once.
 - `count` saves before it prints, so the core is saved even if the counts are then lost.
 - `--save` follows a link, and replaces the file that it leads to. A name that can't be looked up is refused at the start. A folder that can't be written to, a pipe or a device only fails when the core is saved.

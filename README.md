@@ -41,7 +41,8 @@ With `--save FILE`, the core is ready when STOP appears, so nothing has to read 
     wc -l out/core.txt   # the matrix step goes here
     kill $watcher
 
-- `watch` saves each time that it writes STOP, just before it does. FILE stays as it is when STOP is taken back, and while a STOP that was there already stands.
+- `watch` saves each time that it writes STOP, just before it does. FILE stays as it is when STOP is taken back, and while somebody else's STOP stands.
+- A watcher that starts beside an earlier watcher's STOP saves once, if it finds enough when it has read every file. That STOP stays untouched, with its old counts, so no worker resumes.
 - `count` saves if it has found enough and could read everything, as in `tmp/enough count work --save out/core.txt && wc -l out/core.txt`.
 - An older FILE is replaced all at once, so the disk needs room for both.
 
@@ -144,7 +145,8 @@ A *look* is one pass over the folder, to read what's new. An *audit* is a look t
 
 **The saved core** (src/core_file.stet, src/watcher.stet, src/main.stet)
 - A save is given every relation of the core and no other, and only begins if that core has enough. It's the core from the look just before the save, so it can have relations that are withdrawn while the save runs.
-- With `--save`, the watcher only writes STOP once it has just saved, or tried to and failed. It only saves after an audit, and if it has just found no STOP.
+- With `--save`, the watcher only writes STOP once it has just saved, or tried to and failed. It only saves after an audit, and if it has just found no STOP, or an earlier watcher's.
+- Beside an earlier watcher's STOP, it tries to save if it keeps finding enough, and only once.
 - With `--save`, `count` only exits with 0 if it has saved, and it doesn't save if a file was found unreadable.
 
 **The watcher's output** (src/backlog.stet, src/main.stet)

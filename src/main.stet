@@ -20,7 +20,7 @@ data Watching {
   excess: Excess = default_excess,  // how many more relations than primes the core needs
   poll: Poll = 10s,  // how often to look for changes that inotify doesn't report
   poly: cli.File? = none,  // read a number field siever's lines, for the polynomials in FILE
-  save: cli.File? = none,  // save the core in FILE, each time before STOP is written
+  save: cli.File? = none,  // save the core in FILE before each STOP, or beside an earlier one
 }
 
 data Goal {

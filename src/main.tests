@@ -678,7 +678,8 @@ fn with_empty_folders(scene: fn()) {
   })
 }
 
-test "watch saves the core each time that it writes the stop file, and only then" with scenarios {
+test "watch saves the core each time that it writes the stop file, and not while it stands"
+    with scenarios {
   with_empty_folders(() => {
     watch = start_command(saving_watch)
     write_file("work/a", "6: 3 2\n10: 2 5\n77: 7 11\n15: 3 5\n")
@@ -713,9 +714,9 @@ test "watch saves a siever's lines in full" with scenarios {
   })
 }
 
-test "a watcher that finds the stop file saves nothing while it stands" with scenarios {
+test "a watcher that finds somebody else's stop file saves nothing while it stands" with scenarios {
   with_older_core(() => {
-    write_file("work/STOP", each("stop, please\n", "# enough relations to stop: earlier\n"))
+    write_file("work/STOP", "stop, please\n")
     watch = start_command(saving_watch)
     expect consistently(15s, () => saved_core() == older)
 

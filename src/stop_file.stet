@@ -9,13 +9,6 @@ const mark = "# enough relations to stop: "
 const max_bytes = 1024
 
 pub type Found = missing | ours | link | foreign
-pub type Step = leave | write | take_back
-
-pub table next_step(found: Found, is_enough: Bool) -> Step {
-  :missing | true  => :write
-  :ours    | false => :take_back
-  _        | _     => :leave
-}
 
 pub fn inspect(folder: io.Folder) -> Found {
   claim io.Folder.read called

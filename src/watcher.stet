@@ -11,9 +11,19 @@ pub type Watcher {
   pub readonly needed_excess: Int,
   pub readonly core_file: CoreFile?,
   follower: Follower,
+  owes_save: Bool,  // an earlier run's stop file may stand, and this run hasn't tried to save
   printed: Status? = none,
   saw_link: Bool = false,
-  save_failure: CannotSave? = none,  // what's been reported since the stop file was last written
+  save_failure: CannotSave? = none,  // what's been reported of the present stop's save
+}
+
+type Step = leave | write | take_back | only_save
+
+table step_for(found: stop_file.Found, is_enough: Bool, owes_save: Bool) -> Step {
+  :missing | true  | _    => :write
+  :ours    | false | _    => :take_back
+  :ours    | true  | true => :only_save
+  _        | _     | _    => :leave
 }
 
 pub fn Watcher.new(
@@ -21,7 +31,10 @@ pub fn Watcher.new(
   take job: Polynomials? = none,
   take core_file: CoreFile? = none,
 ) -> Watcher {
-  Watcher { needed_excess, core_file, follower: Follower.new(job) }
+  claim result.owes_save == (result.core_file is not none)
+
+  owes_save = core_file is not none
+  Watcher { needed_excess, core_file, follower: Follower.new(job), owes_save }
 }
 
 spec fn excess_in(seen: Status) -> Int { seen.counts.core_relations - seen.counts.core_primes }
@@ -31,6 +44,10 @@ spec fn was_confirmed() -> Bool {
   Follower.catch_up(audit: :all_files) returned _
     and last Follower.catch_up(audit: kind) returned _
     and kind is :no_files
+}
+
+spec fn was_always_ours() -> Bool {
+  not any stop_file.inspect returned found { found is not :ours }
 }
 
 pub fn Watcher.update(edit self, folder: io.Folder, audit: Audit) {
@@ -54,8 +71,8 @@ pub fn Watcher.update(edit self, folder: io.Folder, audit: Audit) {
 
   claim before stop_file.take_back(_) { was_confirmed() and last stop_file.inspect returned :ours }
 
-  // A save is over before the stop file appears. It's of a core that has enough, and it's never
-  // begun while there's a stop file.
+  // A save is over before the stop file appears. It's of a core that has enough, and it's only
+  // begun beside a stop file if that's a watcher's, and a save is owed.
   claim before stop_file.write(_, _) {
     old @core_file is none or CoreFile.save returned _ or CoreFile.save failed _
   }
@@ -67,7 +84,17 @@ pub fn Watcher.update(edit self, folder: io.Folder, audit: Audit) {
   }
 
   claim before CoreFile.save(_, _) {
-    was_confirmed() and last stop_file.inspect returned :missing and stop_file.write never called
+    was_confirmed()
+      and stop_file.write never called
+      and (last stop_file.inspect returned :missing
+        or last stop_file.inspect returned :ours and old @owes_save)
+  }
+
+  // That save is tried once, as soon as there's enough. It's owed for as long as the stop file
+  // stands.
+  claim @owes_save == (old @owes_save and CoreFile.save never called and was_always_ours())
+  claim if succeeds and @owes_save and @core_file is not none {
+    any Follower.catch_up returned seen { excess_in(seen) < old @needed_excess }
   }
 
   // It always looks, and it has to change the stop file unless something that it saw says not to.
@@ -110,6 +137,13 @@ pub fn Watcher.update(edit self, folder: io.Folder, audit: Audit) {
   status = @look(folder, :no_files)
   if @next_step(folder, status) != step { return }
 
+  // The stop file is left untouched, so that no worker resumes.
+  if step is :only_save {
+    @save_core()
+    @save_failure = none
+    return
+  }
+
   // Saving the core can take a while too, so it's followed by one more look.
   if step is :write and @core_file is not none {
     @save_core()
@@ -130,6 +164,7 @@ pub fn Watcher.update(edit self, folder: io.Folder, audit: Audit) {
 // a full disk, both are tried at every look.
 fn Watcher.save_core(edit self) {
   file = @core_file else return
+  @owes_save = false
   file.save(edit @follower) catch failure {
     if @save_failure != failure { Log.line("enough: {system.unquoted_line(failure.message)}") }
     @save_failure = failure
@@ -150,12 +185,13 @@ fn Watcher.look(edit self, folder: io.Folder, audit: Audit) -> Status {
   status
 }
 
-fn Watcher.next_step(edit self, folder: io.Folder, status: Status) -> stop_file.Step {
+fn Watcher.next_step(edit self, folder: io.Folder, status: Status) -> Step {
   found = stop_file.inspect(folder)
   if found is :link and not @saw_link {
     Log.line("enough: STOP is a link, which workers may not see and the watcher won't replace")
   }
 
   @saw_link = found is :link
-  stop_file.next_step(found, status.counts.is_enough(@needed_excess))
+  if found is not :ours { @owes_save = false }
+  step_for(found, status.counts.is_enough(@needed_excess), @owes_save)
 }

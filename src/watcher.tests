@@ -583,6 +583,22 @@ test "a disk that fills during the save keeps the older core, and has room for t
   expect Log.lines == ["enough: can't save core.txt: the disk is full"]
 }
 
+test "whatever call fails at first, the save beside an earlier stop file is still tried" {
+  var watcher = saving_watcher(1)
+  work().save("STOP", "# enough relations to stop: earlier\n")
+  work().save("a", three + fourth)
+  folder = work()
+  calls_before = each(0..=100)
+  Fs.failing_calls = [calls_before]
+  _ = watcher.update(folder, :no_files) catch _ {}
+  if calls_before == 100 { expect not Fs.failing_calls.is_empty() }  // So no call was left out.
+
+  Fs.failing_calls = []
+  expect watcher.stops()
+  expect io.read_text("core.txt") == three + fourth
+    or Log.lines.any(line => line.contains("can't save"))
+}
+
 test "a file that's emptied during the audit isn't saved" {
   var watcher = saving_watcher(1)
   work().save("z", "#\n{three}{padding}")
