@@ -32,14 +32,24 @@ The watcher prints lines like this one, where `relations` counts the distinct on
     files=4 rejected=0 relations=2400 core=267 primes=186 excess=81
 
 ## Saving the core
-With `--save FILE`, the core is ready when STOP appears, so nothing has to read the files again. FILE gets the core as `core` prints it, with or without `--poly`, in the order that this run first saw the relations. Here a script waits for workers like those above:
+With `--save FILE`, the core is ready when the watcher writes STOP, so nothing has to read the files again. FILE gets the core as `core` prints it, with or without `--poly`, in the order that this run first saw the relations. Here a script waits for workers like those above:
 
     mkdir -p work out
+    rm -f out/core.txt || exit 2
     tmp/enough watch work --save out/core.txt &
     watcher=$!
-    until [ -e work/STOP ]; do sleep 1; done
+    while true; do
+      sleep 1
+      kill -0 $watcher || exit 2
+      if [ -e work/STOP ] && [ -e out/core.txt ]; then break; fi
+    done
     wc -l out/core.txt   # the matrix step goes here
     kill $watcher
+    wait $watcher || true
+
+It's safe to run again on the same folders, even with a higher `--excess`. An earlier STOP is there before any save, so the script removes the older FILE and waits for both. It exits with 2 if its watcher ends, as one does if an earlier watcher is still running.
+
+If the save fails, the watcher says why, and the script keeps waiting, with the workers stopped. Mend the cause and then remove STOP, which has the watcher save and write STOP again. The script also waits for as long as somebody else's STOP stands.
 
 - `watch` saves each time that it writes STOP, just before it does. FILE stays as it is when STOP is taken back, and while somebody else's STOP stands.
 - A watcher that starts beside an earlier watcher's STOP saves once, if it finds enough when it has read every file. That STOP stays untouched, with its old counts, so no worker resumes.
@@ -48,7 +58,7 @@ With `--save FILE`, the core is ready when STOP appears, so nothing has to read 
 
 FILE is refused at the start if its folder doesn't exist, or if it's a folder or the polynomials' file. So is a name in FOLDER that isn't hidden, where the core could replace a worker's file, and would keep withdrawn relations counting. The exit code is then 2, and STOP stays as it is.
 
-If the save itself fails, as on a full disk, standard error says why, and any older FILE stays. `count` then prints its counts and exits with 2. `watch` writes STOP all the same, and doesn't try again until it next writes STOP. So STOP alone doesn't show that FILE is this run's: remove an older one first, and have the script check that it's there.
+If the save itself fails, as on a full disk, standard error says why, and any older FILE stays. `count` then prints its counts and exits with 2. `watch` writes STOP all the same, and doesn't try again until it next writes STOP. So STOP alone never shows that FILE is this run's.
 
 ## Relations
 A line has a value of any sign, a colon and the value's primes, in any order. These two are the same relation:
@@ -161,4 +171,4 @@ A *look* is one pass over the folder, to read what's new. An *audit* is a look t
 - Which names `--save` refuses, that each relation is written as a line, in the order first seen, and that FILE is whole after a kill, a power cut, a full disk or two saves at once.
 - That the watcher's own writes never wait, that lines arrive whole and in order, that a reader catches up, and the warnings about dropped lines and a link named STOP.
 - The defaults, and the wording of the counts.
-- The built program, with real workers at once (test/watch.sh), with stalled and closed pipes and terminals (test/output.py), saving to real folders and links (test/save.sh), and against a separate model on 200,000 relations (test/large.py) and on a 23-digit job for the number field sieve (test/sieve.py). A network disk hasn't been tried.
+- The built program, with real workers at once (test/watch.sh), with stalled and closed pipes and terminals (test/output.py), saving to real folders and links (test/save.sh), under the script above (test/rerun.sh), and against a separate model on 200,000 relations (test/large.py) and on a 23-digit job for the number field sieve (test/sieve.py). A network disk hasn't been tried.
