@@ -80,3 +80,21 @@ wait_for grep -q 'work was removed or replaced' err
 code=0
 wait $watcher || code=$?
 test $code = 2
+
+# exits_after PLACE FOLDER COMMAND: starts a watcher in PLACE, and has COMMAND take its folder.
+exits_after() {
+  rm -rf job old out
+  mkdir -p job/work
+  (cd "$1"; exec timeout 30 "$PROGRAM" watch "$2" --excess 1 --poll 1s) > out 2> err &
+  watcher=$!
+  wait_for grep -qs files=0 out
+  sh -c "$3"
+  code=0
+  wait $watcher || code=$?
+  test $code = 2
+  test "$(tail -n 1 err)" = "enough: $2 was removed or replaced"
+}
+
+exits_after job/work . 'rm -r job/work; mkdir job/work'
+exits_after job/work . 'mv job/work old'
+exits_after job work 'mv job old; mkdir -p job/work'
