@@ -40,7 +40,8 @@
 - The files that count are synced before the stop file is written, and not again while it stands. If one that rule 7 excepts was needed and lost, the next run takes the stop file back.
 - The watcher never reads back what it saved, so a new run reads every file again. It leaves the stop file as it is until it has done so, and when it ends.
 - The watcher looks at most once a second, apart from confirming a change to the stop file.
-- If a look or a change to the stop file fails, the watcher says so and tries again. It exits with 2 if its folder is removed or replaced, or if another watcher holds the folder's flock.
+- If a look or a change to the stop file fails, the watcher says so and tries again. It exits with 2 if another watcher holds the folder's flock.
+- A folder has moved if its full path has changed, even if a link at the old place leads to it. The watcher also exits with 2 if FOLDER comes to name something else. It learns the full path from /proc, and without that it goes by FOLDER's name alone.
 - A withdrawn relation's memory isn't freed until the watcher ends.
 - When it writes the stop file, the watcher saves the core that its counts describe. What arrives or is withdrawn during the save doesn't change either.
 - The save beside an earlier watcher's stop file prints nothing, and syncs no worker's file. If there's too little at first, but that stop file can't be removed, the save is made once there's enough.

@@ -3,6 +3,7 @@ import file_watch { TreeWatch }
 import io
 import system
 import tasks
+import unix
 import ./core_file { CoreFile }
 import ./follower { Audit }
 import ./polynomials { Polynomials }
@@ -14,6 +15,9 @@ const audit_interval = 10m
 
 pub data CannotWatch { message: Text }
 
+// The folder that's followed, with the full path that it had at the start.
+type Home { path: Path, folder: io.Folder, full_path: Text? }
+
 pub fn run(
   path: Path,
   needed_excess: Int,
@@ -21,9 +25,9 @@ pub fn run(
   take job: Polynomials?,
   take core_file: CoreFile?,
 ) {
-  folder = io.Folder.open_to_edit(path)
-  _lock = folder.lock(0s) catch io.Error { reason: :busy, .. } {
-    fail CannotWatch { message: "another watcher is following {folder.name}" }
+  home = Home.open(path)
+  _lock = home.folder.lock(0s) catch io.Error { reason: :busy, .. } {
+    fail CannotWatch { message: "another watcher is following {home.folder.name}" }
   }
 
   // The watch starts before the first look, so that no change falls between them.
@@ -37,7 +41,7 @@ pub fn run(
     }
 
     // If a full disk ended the watcher, the workers would never be told to stop.
-    failure = try_update(edit watcher, path, folder, audit)
+    failure = try_update(edit watcher, home, audit)
     if failure is some(cause) and failure != last_failure {
       Log.line("enough: will try again: {system.unquoted_line(cause.unquoted())}")
     }
@@ -49,21 +53,44 @@ pub fn run(
   }
 }
 
-fn try_update(edit watcher: Watcher, path: Path, folder: io.Folder, audit: Audit) -> io.Error? {
+fn try_update(edit watcher: Watcher, home: Home, audit: Audit) -> io.Error? {
   claim if succeeds { (result is none) == Watcher.update returned _ }
 
   {
     // The workers would never see a stop file in a folder that has lost its name.
-    if not (io.stat(path) is some(named)
-        and folder.stat() is some(held)
-        and named.is_same_file(held)) {
-      fail CannotWatch { message: "{folder.name} was removed or replaced" }
+    if not home.is_in_place() {
+      fail CannotWatch { message: "{home.folder.name} was removed or replaced" }
     }
 
-    watcher.update(folder, audit)
+    watcher.update(home.folder, audit)
     none
   } catch io.Error(failure) {
     failure
+  }
+}
+
+fn Home.open(take path: Path) -> Home {
+  folder = io.Folder.open_to_edit(path)
+  full_path = full_path_of(folder)
+  Home { path, folder, full_path }
+}
+
+// A name such as `.` goes along with the folder, so it isn't enough that the name still leads
+// there.
+fn Home.is_in_place(self) -> Bool {
+  full_path_of(@folder) == @full_path
+    and io.stat(@path) is some(named)
+    and @folder.stat() is some(held)
+    and named.is_same_file(held)
+}
+
+// Returns none if the folder has been removed, or its path is too long for the system to give, or
+// there's no /proc to ask.
+fn full_path_of(folder: io.Folder) -> Text? {
+  match FileInfo.real_path_of(folder.handle) {
+    :ok(path) => path
+    :failed(:missing | :invalid | :unsupported) => none
+    :failed(reason) => fail folder.error("", reason)
   }
 }
 
