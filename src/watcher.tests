@@ -192,6 +192,22 @@ test "an edit that a quick look misses doesn't start the workers again" {
   expect watcher.stops()
 }
 
+test "a removed file's relations don't live on in a new file that gets its inode" {
+  common = List.filled_by(101, n => model.line_for(1000 + n)).join("")
+  work().save("a", "4: 2 2\n{common}")
+  var watcher = Watcher.new(29)
+  expect watcher.stops()
+
+  // The fake disk never gives out an inode again, but this looks just the same.
+  work().rename("a", "b")
+  work().open_to_write("b").write_at(0, "# none\n{common}# end\n")
+  expect not watcher.stops()
+  expect printed().last_items(2) == [
+    "files=1 rejected=0 relations=101 core=48 primes=20 excess=28",
+    "no longer enough: removed STOP",
+  ]
+}
+
 // Overwrites a file when a bad line is logged, which is in the middle of a look.
 type Meddler { folder: io.Folder, name: Text, contents: Text }
 
