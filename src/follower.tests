@@ -273,6 +273,78 @@ test "it agrees with the model, whatever is done to the files" (actions: List<Ac
   }
 }
 
+type Shuffle = grow | move_file | trade_folders | link | unlink | hand_on_inode
+
+const shuffled_names: List<Text> = ["a", "b", "c", "x/a", "y/a"]
+
+// What follows the square is more than a quick look compares.
+fn padded_square(root: Int) -> Text {
+  model.line_for(root * root).pad_end(100, '#') + "\n#".repeat(200) + "\n"
+}
+
+fn metadata_at(name: Str) -> unix.Metadata { file_details.metadata_of(work().open(name)) }
+fn names_in_use() -> List<Text> { shuffled_names.filter(name => work().exists(name)) }
+
+fn names_and_inodes() -> List<(Text, Int)> {
+  names_in_use().map(name => (name, metadata_at(name).inode))
+}
+
+test "only what the files have now counts, however names and inodes pass between them" (
+  shuffles: List<Shuffle>,
+  seed: u64,
+) {
+  var rng = random.new(seed), follower = Follower.new()
+  work().make_folders("x")
+  work().make_folders("y")
+  append("a", padded_square(1))
+  append("x/a", padded_square(2))
+  expect follower.relations_after(:no_files) == 2
+
+  var last_found = names_and_inodes()
+  for at, shuffle in shuffles {
+    name = rng.choice(names_in_use()) else panic("there are always two files")
+    free_name = rng.choice(shuffled_names.filter(each => not work().exists(each)))
+    match shuffle {
+      :grow => append(name, "#\n")
+      :move_file => if free_name is some(other) { work().rename(name, other) }
+      :trade_folders => _ = work().swap("x", "y")
+      :link => if free_name is some(other) { file_details.make_hard_link_in(work(), name, other) }
+      :unlink => if metadata_at(name).links > 1 { work().remove(name) }
+
+      // README.md gives ten minutes to a new file with both the old name and the old inode.
+      :hand_on_inode => if free_name is some(other)
+          and not last_found.has((other, metadata_at(name).inode)) {
+        work().rename(name, other)
+        work().open_to_write(other).write_at(0, padded_square(at + 3))
+        append(other, "#\n")
+      }
+    }
+
+    if shuffle is not :hand_on_inode and rng.below(2) == 0 { continue }
+    _ = follower.catch_up(work(), :no_files)
+    last_found = names_and_inodes()
+    values = names_in_use().filter_map(each => work().read_text(each).cut(':').0.to_int())
+    expect follower.core_values() == Set.of(values).keys().sorted()
+  }
+}
+
+// The edit shows whether the file was read again.
+test "a growing file isn't read again while its names stay, however many it has" {
+  append("a", padded_square(2))
+  var follower = Follower.new()
+  expect follower.relations_after(:no_files) == 1
+
+  work().rename("a", "b")
+  for n in 0..each(0..=2) { file_details.make_hard_link_in(work(), "b", "link{n}") }
+  expect follower.relations_after(:no_files) == 1
+
+  work().open_to_write("b").write_at(0, "#")
+  for _ in 0..3 {
+    append("b", "#\n")
+    expect follower.relations_after(:no_files) == 1
+  }
+}
+
 // The small job's pairs that have only small primes to an odd power, so that many are partners.
 const smooth_pairs: List<(Int, Int)> = [
   (0, 1),
