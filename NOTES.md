@@ -30,6 +30,7 @@
 - `core` prints a complete line even if that's over 4,096 bytes, and so too long to be read back.
 - A file that's cut, replaced or rewritten is withdrawn and read afresh. That includes an edit in the middle of a file that also grows, within README.md's ten minutes.
 - A file that's renamed or moved within the folder keeps counting, even if that happens during a look. Only one that's moved again and again, within moments, can be left out of a look.
+- A name is new to a file if the last look didn't find the file there. Its old lines are then read again, to see that they're still there. That goes for a new hard link too, and for each file in a folder that's renamed.
 - A file that can't be read is withdrawn until it can be. Symbolic links, pipes and devices aren't read. Each is reported once.
 - The first three bad lines of each file are logged, and the rest are only counted. `watch` doesn't print the counts again for bad lines alone, unless its reader is behind.
 - `watch` holds up to 4 MiB of lines for each reader that's behind, or for the one if both streams lead to one place. Past that it drops them, but for the latest counts, the latest line about STOP and the latest message, and standard error says so, whichever stream lost them. A stream that's closed, or on a full disk, is treated as stalled.

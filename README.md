@@ -72,7 +72,7 @@ A line counts once its newline is written, if every factor is prime and they mul
 
 Every file in FOLDER and its subfolders is read, except hidden ones and FOLDER/STOP. To withdraw a file, remove it, move it out, or start its name with a dot. inotify wakes the watcher, which also polls every 10 s for what other machines write to a shared disk.
 
-An edit in the middle of a file that also grows can take about ten minutes to be noticed, however long `--poll` is. Until then the counts, and a STOP that's there already, can be wrong. Such edits are always looked for before STOP is written or taken back.
+An edit in the middle of a file that also grows can take about ten minutes to be noticed, however long `--poll` is. Until then the counts, and a STOP that's there already, can be wrong. Such edits are always looked for before STOP is written or taken back. The same ten minutes apply if a file is removed, and a longer one that's much like it gets both its name and its inode, since that can't be told from an edit. A file that's found under a new name is checked at once, and one that was merely renamed keeps counting with no gap.
 
 On four cores, five million relations of 60 digits take 13 s and 2 GB to load. After that, only new lines are verified, and only the relations that they may affect are pruned again.
 
@@ -168,7 +168,7 @@ A *look* is one pass over the folder, to read what's new. An *audit* is a look t
 ## What's only tested
 - Splitting a file into finished lines, reading the numbers in a line or in the polynomials' file, and counting every line that's accepted.
 - The test of primality. That equal values, or equal pairs, are one relation depends on it.
-- Finding every file, and noticing that one has grown, or has been renamed, rewritten or made unreadable, whether by a look or an audit. The tests compare random changes with a slow model, move files about during a look, and try two disks, times that were put back and a coarse clock.
+- Finding every file, and noticing that one has grown, or has been renamed, rewritten or made unreadable, whether by a look or an audit. The tests compare random changes with a slow model, move files about during a look, and try reused inodes, two disks, times that were put back and a coarse clock.
 - That the looks keep coming, and on time, that a sync reaches the folders above each file, and that the stop file is right after a full disk, a kill or a power cut. The tests cut the power after random writes, moves, copies and removals.
 - Which names `--save` refuses, that each relation is written as a line, in the order first seen, and that FILE is whole after a kill, a power cut, a full disk or two saves at once.
 - That the watcher's own writes never wait, that lines arrive whole and in order, that a reader catches up, and the warnings about dropped lines and a link named STOP.

@@ -41,6 +41,9 @@ pub type Follower {
   pub readonly job: Polynomials?,
   pool: Pool,
   files: Map<FileId, Followed> = Map(),
+  // The names of each file that has several, as this look and the one before it found them.
+  links: Map<Text, FileId> = Map(),
+  earlier_links: Map<Text, FileId> = Map(),
   pub readonly problems: Set<Text> = Set(),  // what couldn't be read at the last look
 }
   // No relation is left behind by a file that's no longer followed.
@@ -86,6 +89,7 @@ pub fn Follower.catch_up(edit self, folder: io.Folder, audit: Audit) -> Status {
     }
   }
 
+  @earlier_links = replace(edit @links, Map())
   var found = Set<FileId>(), problems = Set<Text>()
   for _ in 0..max_sweeps {
     invariant every id: FileId { found.has(id) == Follower.follow returned id }
@@ -246,7 +250,8 @@ fn is_ignored(name: Str) -> Bool { name == stop_file.name or is_hidden(name) }
 pub fn is_hidden(name: Str) -> Bool { name.starts_with(".") or name.contains("/.") }
 
 // No file is held open between looks, so there can be more of them than descriptors. A new file
-// that gets an old one's inode then looks like a rewrite, and is handled as one.
+// that gets an old one's inode then looks like a rewrite, and is handled as one. Under a new name
+// it may also look like a rename, and only reading it again tells which.
 fn Follower.follow(
   edit self,
   folder: io.Folder,
@@ -278,7 +283,13 @@ fn Follower.follow(
   // Once in a look is enough.
   audit = if found.has(id) { Audit.no_files } else { asked }
   edit followed = @files.get_or_insert(id, Followed { tail: Tail.new() })
-  if followed.was_rewritten(file, version, audit) {
+  has_new_name = name != followed.name and @earlier_links.get(name) != id
+  if name != followed.name and found.has(id) {
+    @links[followed.name] = id
+    @links[name] = id
+  }
+
+  if followed.was_rewritten(file, version, if has_new_name { :all_files } else { audit }) {
     @pool.withdraw(id)
     followed = Followed { tail: Tail.new() }
   }
