@@ -803,6 +803,18 @@ test "a disk that's too full for the core and the stop file is reported once" wi
   })
 }
 
+test "after one failed sync of the folder, the next look saves and stops the workers"
+    with scenarios {
+  with_empty_folders(() => {
+    write_file("work/a", "4: 2 2\n")
+    main_host().edit_disk(disk => { disk.failing_syncs = 1 })
+    watch = start_command("{saving_watch} --poll 1s")
+    expect becomes_true(500ms, () => watch.stderr().starts_with("enough: will try again: work: "))
+    expect becomes_true(2s, () => is_stopped()) and saved_core() == "4: 2^2\n"
+    watch.signal(:kill)
+  })
+}
+
 test "whenever the watcher is killed, the core is whole, and comes before the stop file"
     with scenarios {
   with_older_core(() => {
