@@ -815,6 +815,36 @@ test "after one failed sync of the folder, the next look saves and stops the wor
   })
 }
 
+test "whichever syncs fail, the same watcher saves and stops the workers once the disk works"
+    with scenarios {
+  set_time_limit(120s)
+  files: List<(Str, [u8])> = [("work/node/a", "4: 2 2\n"), ("out/core.txt", older)]
+  scenarios.run(simulated_main, autostart: false, files: files, () => {
+    operation = each(1..=200)
+    failures = each(1, 3)
+    (watch, failed) = sim.pause_at_file_operation(
+      operation,
+      1m,
+      () => {
+        started = start_command("{saving_watch} --poll 1s")
+        wait(500ms)
+        started
+      },
+      _ => main_host().edit_disk(disk => { disk.failing_syncs = failures }),
+    )
+
+    if operation == 200 { expect failed is none }  // So no operation was left out.
+
+    // There's a look each second, and each gets past at least one failure.
+    wait(1s * failures)
+    expect is_stopped() and saved_core() == "4: 2^2\n"
+
+    write_file("work/b", "9: 3 3\n")
+    expect consistently(3s, () => saved_core() == "4: 2^2\n")
+    watch.signal(:kill)
+  })
+}
+
 test "whenever the watcher is killed, the core is whole, and comes before the stop file"
     with scenarios {
   with_older_core(() => {
