@@ -58,11 +58,10 @@ fn try_update(edit watcher: Watcher, home: Home, audit: Audit) -> io.Error? {
 
   {
     // The workers would never see a stop file in a folder that has lost its name.
-    if not home.is_in_place() {
-      fail CannotWatch { message: "{home.folder.name} was removed or replaced" }
-    }
+    folder = home.reopen()
+      else fail CannotWatch { message: "{home.folder.name} was removed or replaced" }
 
-    watcher.update(home.folder, audit)
+    watcher.update(folder, audit)
     none
   } catch io.Error(failure) {
     failure
@@ -75,13 +74,17 @@ fn Home.open(take path: Path) -> Home {
   Home { path, folder, full_path }
 }
 
-// A name such as `.` goes along with the folder, so it isn't enough that the name still leads
-// there.
-fn Home.is_in_place(self) -> Bool {
-  full_path_of(@folder) == @full_path
-    and io.stat(@path) is some(named)
-    and @folder.stat() is some(held)
-    and named.is_same_file(held)
+// Returns none if the folder is no longer in its place. Each try needs a handle of its own, since
+// once a sync through one has failed, every later one does.
+fn Home.reopen(self) -> io.Folder? {
+  // A name such as `.` goes along with the folder, so it isn't enough that it still leads there.
+  if full_path_of(@folder) != @full_path { return none }
+
+  named = io.Folder.open_to_edit(@path) catch io.Error { reason: :missing | :not_folder, .. } {
+    return none
+  }
+
+  if (try named.stat()).is_same_file(try @folder.stat()) { named } else { none }
 }
 
 // Returns none if the folder has been removed, or its path is too long for the system to give, or
