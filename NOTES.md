@@ -1,7 +1,7 @@
 # Notes
 
 ## Open questions
-- Should `--save` take a name among the workers' files? The ticket doesn't rule one out. But it could replace a worker's file or STOP (rule 6), and the saved core would count as one more copy, so withdrawn relations would go on counting (rule 3). For now `watch` and `count` refuse a name in FOLDER unless it's hidden.
+- Should a failed sync inside the save be tried again? One ticket says that a failed save waits for the next STOP, and a later one that the watcher saves at its next look "whichever sync failed". For now STOP is written on time (rule 13), and that save is tried at each look until it works. The program can't tell a sync from the save's last write, so a disk that fills at that write, which is a small core's only one, is tried again too. The save beside an earlier watcher's STOP never is.
 
 ## Rules that must always hold
 1. The core is what pruning all the accepted relations from scratch would give.
@@ -10,7 +10,7 @@
 4. A wrong or half-written line never counts.
 5. The workers are told to stop only when there's enough, and they are told once there is, whatever becomes of the watcher's output.
 6. The watcher never changes or removes a worker's file, or a stop file that somebody else made, even a broken link.
-7. A power cut can't keep the stop file and lose the relations that led to it. The exception is a file that's moved or replaced during the last audit, or later.
+7. A power cut can't keep the stop file and lose the relations that led to it. The exceptions are a file that's moved or replaced during the last audit, or later, and a disk that has reported an error.
 8. With `--poly`, a line counts only if it's true of this job's polynomials, on both sides.
 9. With `--poly`, the core is what pruning by ideals from scratch would give. Different ideals are never partners, even if they have the same prime.
 10. With `--poly`, a pair counts once, however it's spelled or copied, and only while some file has it.
@@ -49,4 +49,5 @@
 - If there's no longer enough when the save ends, or the stop file can't be written, the saved core stays with no stop file. Each new try at the stop file saves again, and a save that keeps failing in the same way is reported once.
 - `count` saves before it prints, so the core is saved even if the counts are then lost.
 - `--save` follows a link, and replaces the file that it leads to. A name that can't be looked up is refused at the start. A folder that can't be written to, a pipe or a device only fails when the core is saved.
+- `--save` refuses a name in FOLDER unless it's hidden, which keeps rules 3 and 6, and the polynomials' file. It also refuses a link in FOLDER that leads out of it, even a hidden one, as `--poly` does.
 - A signal during a save can leave a hidden temporary file, which the next save removes. If a disk fails just as the new core takes the old one's name, the save is reported as failed, and the file may be either.

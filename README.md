@@ -14,6 +14,8 @@ Exit code 2 means trouble, such as a wrong option or something that `count` or `
 
 `count` and `core` wait for whoever reads their output. `watch` doesn't, so a paused terminal or a full or closed pipe never holds up STOP. It holds the lines for a reader that's behind, and past 4 MiB it drops older ones and says so on standard error. Once the reader is back, it ends up with the present counts and the latest line about STOP.
 
+The workers' files are flushed to the disk before STOP is written, so that a power cut can't keep STOP and lose them. If that fails, the watcher says so, and tries again at its next look. The promise about power cuts doesn't cover a disk that has reported an error, since Linux can then report success for data that it failed to write.
+
 However FOLDER is spelled, if the folder is removed, replaced or moved from where it was at the start, the watcher says so and exits with 2 by its next poll.
 
 The watcher leaves alone a STOP that somebody else made. If that's a symbolic link it warns, since workers may not see one.
@@ -60,7 +62,7 @@ If the save fails, the watcher says why, and the script keeps waiting, with the 
 
 FILE is refused at the start if its folder doesn't exist, or if it's a folder or the polynomials' file. So is a name in FOLDER that isn't hidden, where the core could replace a worker's file, and would keep withdrawn relations counting. The exit code is then 2, and STOP stays as it is.
 
-If the save itself fails, as on a full disk, standard error says why, and any older FILE stays. `count` then prints its counts and exits with 2. `watch` writes STOP all the same, and doesn't try again until it next writes STOP. So STOP alone never shows that FILE is this run's.
+If the save itself fails, as on a full disk, standard error says why, and any older FILE stays. `count` then prints its counts and exits with 2. `watch` writes STOP all the same, so STOP alone never shows that FILE is this run's. It doesn't try again until it next writes STOP, unless the disk failed at the very end, in a sync or the last write. Then it tries at each look until the save works. The save beside an earlier watcher's STOP is only ever tried once.
 
 ## Relations
 A line has a value of any sign, a colon and the value's primes, in any order. These two are the same relation:
@@ -157,8 +159,8 @@ A *look* is one pass over the folder, to read what's new. An *audit* is a look t
 
 **The saved core** (src/core_file.stet, src/watcher.stet, src/main.stet)
 - A save is given every relation of the core and no other, and only begins if that core has enough. It's the core from the look just before the save, so it can have relations that are withdrawn while the save runs.
-- With `--save`, the watcher only writes STOP once it has just saved, or tried to and failed. It only saves after an audit, and if it has just found no STOP, or an earlier watcher's.
-- Beside an earlier watcher's STOP, it tries to save if it keeps finding enough, and only once.
+- With `--save`, the watcher only writes STOP once it has just saved, or tried to and failed. It only saves after an audit, and if it has just found no STOP, or a watcher's beside which it owes a save.
+- It owes one try beside an earlier watcher's STOP, and another after any other save that's found to have failed at its end. If it keeps finding enough and a watcher's STOP, it makes the try that it owes. Which failures are found to be at the end is only tested.
 - With `--save`, `count` only exits with 0 if it has saved, and it doesn't save if a file was found unreadable.
 
 **The watcher's output** (src/backlog.stet, src/main.stet)
@@ -169,8 +171,8 @@ A *look* is one pass over the folder, to read what's new. An *audit* is a look t
 - Splitting a file into finished lines, reading the numbers in a line or in the polynomials' file, and counting every line that's accepted.
 - The test of primality. That equal values, or equal pairs, are one relation depends on it.
 - Finding every file, and noticing that one has grown, or has been renamed, rewritten or made unreadable, whether by a look or an audit. The tests compare random changes with a slow model, move files about during a look, and try reused inodes, two disks, times that were put back and a coarse clock.
-- That the looks keep coming, and on time, that a sync reaches the folders above each file, and that the stop file is right after a full disk, a kill or a power cut. The tests cut the power after random writes, moves, copies and removals.
+- That the looks keep coming, and on time, that a sync reaches the folders above each file, and that the stop file is right after a full disk, a failed sync, a kill or a power cut. The tests cut the power after random writes, moves, copies and removals.
 - Which names `--save` refuses, that each relation is written as a line, in the order first seen, and that FILE is whole after a kill, a power cut, a full disk or two saves at once.
 - That the watcher's own writes never wait, that lines arrive whole and in order, that a reader catches up, and the warnings about dropped lines and a link named STOP.
 - The defaults, and the wording of the counts.
-- The built program, with real workers at once (test/watch.sh), with a folder that's removed or moved (test/folder.py), with stalled and closed pipes and terminals (test/output.py), saving to real folders and links (test/save.sh), under the script above (test/rerun.sh), and against a separate model on 200,000 relations (test/large.py) and on a 23-digit job for the number field sieve (test/sieve.py). A network disk hasn't been tried.
+- The built program, with real workers at once (test/watch.sh), with a folder that's removed or moved (test/folder.py), with stalled and closed pipes and terminals (test/output.py), saving to real folders and links (test/save.sh), under the script above (test/rerun.sh), with failing system calls (test/faults.sh), and against a separate model on 200,000 relations (test/large.py) and on a 23-digit job for the number field sieve (test/sieve.py). A network disk hasn't been tried.

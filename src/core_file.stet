@@ -9,7 +9,10 @@ pub type CoreFile {
   pub readonly folder: Path,  // the workers'
 }
 
-pub data CannotSave { message: Text }
+pub data CannotSave {
+  message: Text,
+  may_be_sync: Bool = false,  // the disk failed at the end, in a sync or the last buffered write
+}
 
 // Refuses a mistyped name, so that it doesn't come to light after days of sieving.
 pub fn CoreFile.new(take path: Path, take folder: Path, poly: Path? = none) -> CoreFile {
@@ -33,8 +36,13 @@ pub fn CoreFile.save(self, edit follower: Follower) {
   }
 
   @check_place()  // A link may have changed since the start.
-  io.save_with(@path, add => follower.each_in_core(text => add_line(text, add))) catch failure {
-    fail @refusal("{failure.reason}")
+  var has_every_line = false
+  io.save_with(@path, add => {
+    follower.each_in_core(text => add_line(text, add))
+    has_every_line = true
+  }) catch failure {
+    may_be_sync = has_every_line and failure.reason is :full | :other
+    fail CannotSave { ..@refusal("{failure.reason}"), may_be_sync }
   }
 }
 

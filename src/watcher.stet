@@ -11,11 +11,17 @@ pub type Watcher {
   pub readonly needed_excess: Int,
   pub readonly core_file: CoreFile?,
   follower: Follower,
-  owes_save: Bool,  // an earlier run's stop file may stand, and this run hasn't tried to save
+  owed: Owed,
   printed: Status? = none,
   saw_link: Bool = false,
   save_failure: CannotSave? = none,  // what's been reported of the present stop's save
 }
+
+// The save that's to be made even though a watcher's stop file stands.
+type Owed =
+  | nothing
+  | first_save   // the stop file may be an earlier run's
+  | another_try  // the save for this run's stop file failed, perhaps only in a sync
 
 type Step = leave | write | take_back | only_save
 
@@ -31,10 +37,10 @@ pub fn Watcher.new(
   take job: Polynomials? = none,
   take core_file: CoreFile? = none,
 ) -> Watcher {
-  claim result.owes_save == (result.core_file is not none)
+  claim (result.owed is :first_save) == (result.core_file is not none)
 
-  owes_save = core_file is not none
-  Watcher { needed_excess, core_file, follower: Follower.new(job), owes_save }
+  owed: Owed = if core_file is none { :nothing } else { :first_save }
+  Watcher { needed_excess, core_file, follower: Follower.new(job), owed }
 }
 
 spec fn excess_in(seen: Status) -> Int { seen.counts.core_relations - seen.counts.core_primes }
@@ -87,14 +93,26 @@ pub fn Watcher.update(edit self, folder: io.Folder, audit: Audit) {
     was_confirmed()
       and stop_file.write never called
       and (last stop_file.inspect returned :missing
-        or last stop_file.inspect returned :ours and old @owes_save)
+        or last stop_file.inspect returned :ours and (old @owed) is not :nothing)
   }
 
-  // That save is tried once, as soon as there's enough. It's owed for as long as the stop file
-  // stands.
-  claim @owes_save == (old @owes_save and CoreFile.save never called and was_always_ours())
-  claim if succeeds and @owes_save and @core_file is not none {
-    any Follower.catch_up returned seen { excess_in(seen) < old @needed_excess }
+  claim CoreFile.save.calls.size <= 1
+
+  // The first save is owed until it's been tried, or the earlier stop file has gone.
+  claim (@owed is :first_save)
+    == ((old @owed) is :first_save and CoreFile.save never called and was_always_ours())
+
+  // Another is owed after a sync has failed, unless that was in the first.
+  claim (@owed is :another_try)
+    == ((old @owed) is :another_try and CoreFile.save never called
+      or CoreFile.save failed CannotSave { may_be_sync: true, .. }
+        and not ((old @owed) is :first_save and was_always_ours()))
+
+  // What's owed is tried as soon as there's enough.
+  claim if succeeds and (old @owed) is not :nothing and @core_file is not none {
+    CoreFile.save called
+      or (any Follower.catch_up returned seen { excess_in(seen) < old @needed_excess })
+      or not was_always_ours()
   }
 
   // It always looks, and it has to change the stop file unless something that it saw says not to.
@@ -140,7 +158,7 @@ pub fn Watcher.update(edit self, folder: io.Folder, audit: Audit) {
   // The stop file is left untouched, so that no worker resumes.
   if step is :only_save {
     @save_core()
-    @save_failure = none
+    @forget_save_failure()
     return
   }
 
@@ -152,7 +170,7 @@ pub fn Watcher.update(edit self, folder: io.Folder, audit: Audit) {
 
   if step is :write {
     stop_file.write(folder, status.summary())
-    @save_failure = none
+    @forget_save_failure()
     Output.print(:stop_file, "enough: wrote {stop_file.name}")
   } else {
     stop_file.take_back(folder)
@@ -164,11 +182,17 @@ pub fn Watcher.update(edit self, folder: io.Folder, audit: Audit) {
 // a full disk, both are tried at every look.
 fn Watcher.save_core(edit self) {
   file = @core_file else return
-  @owes_save = false
+  was_owed = replace(edit @owed, :nothing)
   file.save(edit @follower) catch failure {
+    if failure.may_be_sync and was_owed is not :first_save { @owed = :another_try }
     if @save_failure != failure { Log.line("enough: {system.unquoted_line(failure.message)}") }
     @save_failure = failure
   }
+}
+
+// The next stop's save is news, even if it fails in the same way.
+fn Watcher.forget_save_failure(edit self) {
+  if @owed is :nothing { @save_failure = none }
 }
 
 fn Watcher.look(edit self, folder: io.Folder, audit: Audit) -> Status {
@@ -192,6 +216,6 @@ fn Watcher.next_step(edit self, folder: io.Folder, status: Status) -> Step {
   }
 
   @saw_link = found is :link
-  if found is not :ours { @owes_save = false }
-  step_for(found, status.counts.is_enough(@needed_excess), @owes_save)
+  if found is not :ours and @owed is :first_save { @owed = :nothing }
+  step_for(found, status.counts.is_enough(@needed_excess), @owed is not :nothing)
 }

@@ -599,6 +599,26 @@ test "a disk that fills during the save keeps the older core, and has room for t
   expect Log.lines == ["enough: can't save core.txt: the disk is full"]
 }
 
+test "a save whose sync keeps failing is reported once, and made when the disk works" {
+  var watcher = saving_watcher(1)
+  work().save("a", three + fourth)
+  folder = work()
+  Fs.syncs_before_failure = 2  // The folder and its file.
+  expect watcher.update(folder, :no_files) fails io.Error { path: "work/STOP", .. }
+
+  // This leaves things as they'd be if only the core's disk had failed.
+  Fs.syncs_before_failure = none
+  work().save("STOP", "# enough relations to stop: files=1\n")
+  for _ in 0..3 {
+    Fs.failing_syncs = 1
+    watcher.update(folder, :no_files)
+    expect io.read_text("core.txt") == older_core
+  }
+
+  expect watcher.stops() and io.read_text("core.txt") == three + fourth
+  expect Log.lines == ["enough: can't save core.txt: the system reported an error"]
+}
+
 test "whatever call fails at first, the save beside an earlier stop file is still tried" {
   var watcher = saving_watcher(1)
   work().save("STOP", "# enough relations to stop: earlier\n")
