@@ -14,6 +14,13 @@ Exit code 2 means trouble, such as a wrong option or something that `count` or `
 
 `count` and `core` wait for whoever reads their output. `watch` doesn't, so a paused terminal or a full or closed pipe never holds up STOP. It holds the lines for a reader that's behind, and past 4 MiB it drops older ones and says so on standard error. Once the reader is back, it ends up with the present counts and the latest line about STOP.
 
+With `stty tostop`, a watcher in the background holds its lines in the same way, until it's in the foreground or the setting is off. It can still be suspended in three cases:
+- Another program in its job writes to the terminal, as `tee` does in `enough watch work | tee log &`.
+- It's put in the background, or the setting is turned on, just as it writes a line.
+- Stet's runtime prints a warning of its own, as it can after a failed sync.
+
+To rule those out, start the job as `(trap '' TTOU; enough watch work | tee log) &`, or keep all of its output off the terminal, with `> log 2>&1`.
+
 The workers' files are flushed to the disk before STOP is written, so that a power cut can't keep STOP and lose them. If that fails, the watcher says so, and tries again at its next look. The promise about power cuts doesn't cover a disk that has reported an error, since Linux can then report success for data that it failed to write.
 
 However FOLDER is spelled, if the folder is removed, replaced or moved from where it was at the start, the watcher says so and exits with 2 by its next poll.
@@ -175,4 +182,4 @@ A *look* is one pass over the folder, to read what's new. An *audit* is a look t
 - Which names `--save` refuses, that each relation is written as a line, in the order first seen, and that FILE is whole after a kill, a power cut, a full disk or two saves at once.
 - That the watcher's own writes never wait, that lines arrive whole and in order, that a reader catches up, and the warnings about dropped lines and a link named STOP.
 - The defaults, and the wording of the counts.
-- The built program, with real workers at once (test/watch.sh), with a folder that's removed or moved (test/folder.py), with stalled and closed pipes and terminals (test/output.py), saving to real folders and links (test/save.sh), under the script above (test/rerun.sh), with failing system calls (test/faults.sh), and against a separate model on 200,000 relations (test/large.py) and on a 23-digit job for the number field sieve (test/sieve.py). A network disk hasn't been tried.
+- The built program, with real workers at once (test/watch.sh), with a folder that's removed or moved (test/folder.py), with stalled and closed pipes and terminals (test/output.py), as a shell's job with `stty tostop` (test/background.py), saving to real folders and links (test/save.sh), under the script above (test/rerun.sh), with failing system calls (test/faults.sh), and against a separate model on 200,000 relations (test/large.py) and on a 23-digit job for the number field sieve (test/sieve.py). A network disk hasn't been tried.

@@ -3,6 +3,7 @@
 import exec
 import io
 import net
+import unix
 
 pub type Stream = output | error
 
@@ -10,8 +11,9 @@ pub port Streams {
   // Whether both lead to one terminal, pipe or file.
   are_one_place() -> Bool
 
-  // Returns how many bytes were taken, which is 0 if the stream is stalled or closed. Even a closed
-  // one is worth another try, since a full disk looks the same, and a named pipe may be reopened.
+  // Returns how many bytes were taken, which is 0 if the stream is stalled or closed, or if a write
+  // would suspend the program. Even a closed one is worth another try, since a full disk looks the
+  // same, and a named pipe may be reopened.
   write_some(stream: Stream, bytes: [u8]) -> Int
 }
 
@@ -30,7 +32,17 @@ pub RealStreams is Streams {
       @opened[stream] = conn
     }
 
+    if would_suspend(@opened[stream]) { return 0 }
     :sent(taken) = Net.write_some(@opened[stream], bytes) else return 0
     taken
   }
+}
+
+// With `stty tostop`, a write to our own terminal from the background gets us SIGTTOU, which Stet
+// can't ignore. These calls fail for any other stream.
+fn would_suspend(stream: net.Conn) -> Bool {
+  Exec.modes(stream) is :ok(modes)
+    and modes.has(:tostop)
+    and Exec.foreground(stream) is :ok(group)
+    and group != Process.identity().process_group
 }
