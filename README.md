@@ -17,7 +17,7 @@ Exit code 2 means trouble, such as a wrong option or something that `count` or `
 With `stty tostop`, a watcher in the background holds its lines in the same way, until it's in the foreground or the setting is off. It can still be suspended in three cases:
 - Another program in its job writes to the terminal, as `tee` does in `enough watch work | tee log &`.
 - It's put in the background, or the setting is turned on, just as it writes a line.
-- Stet's runtime prints a warning of its own, as it can after a failed sync.
+- Stet's runtime prints a warning of its own, as it does if the sync of a worker's file or a subfolder fails.
 
 To rule those out, start the job as `(trap '' TTOU; enough watch work | tee log) &`, or keep all of its output off the terminal, with `> log 2>&1`.
 

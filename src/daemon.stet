@@ -61,7 +61,12 @@ fn try_update(edit watcher: Watcher, home: Home, audit: Audit) -> io.Error? {
     folder = home.reopen()
       else fail CannotWatch { message: "{home.folder.name} was removed or replaced" }
 
-    watcher.update(folder, audit)
+    watcher.update(folder, audit) catch failure {
+      // If it were just dropped after a failed sync, Stet would warn of that, bypassing `Output`.
+      _ = Disk.close(folder.handle)
+      fail failure
+    }
+
     none
   } catch io.Error(failure) {
     failure

@@ -39,7 +39,7 @@ echo '4: 2 2' > work/a
 for sync in 1 2 3 4 5 6; do
   watch_with_fault fsync:error=ENOSPC:when=$sync
   wait_for grep -qsx '4: 2^2' out/core.txt
-  if test $sync = 1; then grep -q 'will try again: work: ' err; fi
+  if test $sync = 1; then test "$(cat err)" = 'enough: will try again: work: the disk is full'; fi
   end_watcher
 done
 
