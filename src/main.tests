@@ -588,6 +588,50 @@ test "count saves nothing if there isn't enough" with scenarios {
   })
 }
 
+const earlier_stop =
+  "# enough relations to stop: files=1 rejected=0 relations=1 core=1 primes=0 excess=1\n"
+
+test "count goes by its own goal, whatever an earlier watcher left" with scenarios {
+  files: List<(Str, [u8])> = [
+    ("work/a", "4: 2 2\n9: 3 3\n25: 5 5\n"),
+    ("work/STOP", earlier_stop),
+    ("out/core.txt", "4: 2^2\n"),
+  ]
+  scenarios.run(simulated_main, autostart: false, files: files, () => {
+    (goal, exit_code, core) = each(
+      ("work --excess 3", 0, "4: 2^2\n9: 3^2\n25: 5^2\n"),
+      ("./work/../work/. --excess 4", 1, "4: 2^2\n"),
+    )
+
+    stdout = "files=1 rejected=0 relations=3 core=3 primes=0 excess=3\n"
+    expect run_command("count {goal} --save out/core.txt") == CommandResult { exit_code, stdout }
+    expect run_command("core out") == CommandResult { stdout: core }
+  })
+}
+
+test "one square is all that 101 values in a row lack" with scenarios {
+  common = List.filled_by(101, n => model.line_for(1000 + n)).join("")
+  run_on([("work/a", "4: 2 2\n{common}")], "count work --excess 29", CommandResult {
+    stdout: "files=1 rejected=0 relations=102 core=49 primes=20 excess=29\n",
+  })
+
+  run_on([("work/b", "# none\n{common}# end\n")], "count work --excess 29", CommandResult {
+    exit_code: 1,
+    stdout: "files=1 rejected=0 relations=101 core=48 primes=20 excess=28\n",
+  })
+}
+
+test "an earlier stop file doesn't let the core in among the workers' files" with scenarios {
+  run_on(
+    [("work/a", "4: 2 2\n"), ("work/STOP", earlier_stop)],
+    "watch work --excess 1 --save work/core.txt",
+    CommandResult {
+      exit_code: 2,
+      stderr: "enough: can't save work/core.txt: it would count as a worker's file in work\n",
+    },
+  )
+}
+
 test "count saves nothing if a file can't be read, even with enough in the rest" with scenarios {
   with_older_core(() => {
     write_file("work/c", "9: 3 3\n")

@@ -51,6 +51,12 @@ done
 test "$(ls -A work)" = a
 rm out/link
 
+# Nor can a link lead it out of their folder.
+ln -s ../out work/.out
+is_trouble "$PROGRAM" count work --excess 1 --save work/.out/core.txt
+grep -q "can't save work/.out/core.txt: " err
+rm work/.out
+
 # A write that fails partway leaves the older file, and no other.
 seq 2 5000 | factor > work/a
 is_trouble sh -c 'ulimit -f 8; exec "$PROGRAM" count work --save out/core.txt'
