@@ -8,7 +8,7 @@
 2. Copied files and repeated lines never raise the count.
 3. If a file is withdrawn, relations found only there stop counting, and no others do.
 4. A wrong or half-written line never counts.
-5. The workers are told to stop only when there's enough, and they are told once there is, whatever becomes of the watcher's output.
+5. The workers are told to stop only when there's enough, and they are told once there is, whatever becomes of the watcher's output. The exceptions are README.md's three cases under `stty tostop`.
 6. The watcher never changes or removes a worker's file, or a stop file that somebody else made, even a broken link.
 7. A power cut can't keep the stop file and lose the relations that led to it. The exceptions are a file that's moved or replaced during the last audit, or later, and a disk that has reported an error.
 8. With `--poly`, a line counts only if it's true of this job's polynomials, on both sides.
@@ -18,6 +18,7 @@
 12. What's saved there is a whole core, with at least the excess that was asked for.
 13. Unless the save fails, that file is complete before the watcher's stop file appears. A save that fails never holds back the stop file.
 14. A run without `--save` saves no core, and does no work for one.
+15. A script like README.md's only goes on with a whole core that has the excess that its own run asked for.
 
 ## Other rules
 - Without `--poly`, a line is verified against itself. The number that's being factored isn't known, so a sound line from another job counts.
@@ -40,7 +41,7 @@
 - A symbolic link named STOP, broken or not, is warned of once, even before there's enough. It's warned of again only after a look has found no link there.
 - The files that count are synced before the stop file is written, and not again while it stands. If one that rule 7 excepts was needed and lost, the next run takes the stop file back.
 - The watcher never reads back what it saved, so a new run reads every file again. It leaves the stop file as it is until it has done so, and when it ends.
-- The watcher looks at most once a second, apart from confirming a change to the stop file.
+- The watcher looks at most once a second, apart from confirming a save or a change to the stop file.
 - If a look or a change to the stop file fails, the watcher says so and tries again. It exits with 2 if another watcher holds the folder's flock.
 - A folder has moved if its full path has changed, even if a link at the old place leads to it. The watcher also exits with 2 if FOLDER comes to name something else. It learns the full path from /proc, and without that it goes by FOLDER's name alone.
 - A withdrawn relation's memory isn't freed until the watcher ends.
@@ -49,5 +50,5 @@
 - If there's no longer enough when the save ends, or the stop file can't be written, the saved core stays with no stop file. Each new try at the stop file saves again, and a save that keeps failing in the same way is reported once.
 - `count` saves before it prints, so the core is saved even if the counts are then lost.
 - `--save` follows a link, and replaces the file that it leads to. A name that can't be looked up is refused at the start. A folder that can't be written to, a pipe or a device only fails when the core is saved.
-- `--save` refuses a name in FOLDER unless it's hidden, which keeps rules 3 and 6, and the polynomials' file. It also refuses a link in FOLDER that leads out of it, even a hidden one, as `--poly` does.
+- `--save` refuses the polynomials' file, and a name in FOLDER that isn't hidden, which could break rules 3 and 6. It also refuses a link in FOLDER that leads out of it, even a hidden one, as `--poly` does.
 - A signal during a save can leave a hidden temporary file, which the next save removes. If a disk fails just as the new core takes the old one's name, the save is reported as failed, and the file may be either.

@@ -60,7 +60,7 @@ With `--save FILE`, the core is ready when the watcher writes STOP, so nothing h
 
 It's safe to run again on the same folders, even with a higher `--excess`. An earlier STOP is there before any save, so the script removes the older FILE and waits for both. It exits with 2 if its watcher ends, as one does if an earlier watcher is still running.
 
-If the save fails, the watcher says why, and the script keeps waiting, with the workers stopped. Mend the cause and then remove STOP, which has the watcher save and write STOP again. The script also waits for as long as somebody else's STOP stands.
+If the save fails, the watcher says why, and the script keeps waiting, with the workers stopped. Mend the cause, and then remove STOP, which has the watcher save and write STOP again. Workers may resume meanwhile. To avoid that, end the watcher instead, and run the script again. The script also waits for as long as somebody else's STOP stands.
 
 - `watch` saves each time that it writes STOP, just before it does. FILE stays as it is when STOP is taken back, and while somebody else's STOP stands.
 - A watcher that starts beside an earlier watcher's STOP saves once, if it finds enough when it has read every file. That STOP stays untouched, with its old counts, so no worker resumes.
@@ -167,7 +167,7 @@ A *look* is one pass over the folder, to read what's new. An *audit* is a look t
 **The saved core** (src/core_file.stet, src/watcher.stet, src/main.stet)
 - A save is given every relation of the core and no other, and only begins if that core has enough. It's the core from the look just before the save, so it can have relations that are withdrawn while the save runs.
 - With `--save`, the watcher only writes STOP once it has just saved, or tried to and failed. It only saves after an audit, and if it has just found no STOP, or a watcher's beside which it owes a save.
-- It owes one try beside an earlier watcher's STOP, and another after any other save that's found to have failed at its end. If it keeps finding enough and a watcher's STOP, it makes the try that it owes. Which failures are found to be at the end is only tested.
+- It owes one try beside an earlier watcher's STOP, and another after any other save that's found to have failed at its end. If it keeps finding enough and a watcher's STOP, it makes the try that it owes. Which failures are found to be at the end, and that the loop carries what's owed from one look to the next, are only tested.
 - With `--save`, `count` only exits with 0 if it has saved, and it doesn't save if a file was found unreadable.
 
 **The watcher's output** (src/backlog.stet, src/main.stet)

@@ -1,7 +1,7 @@
 #!/usr/bin/env python3
 """Tests that the built program, $PROGRAM, ends just when its folder is no longer where it began.
 
-It tries each spelling of job/work with each thing that may become of it. It runs in an empty folder.
+It tries each spelling of job/work with each thing that may become of it, in an empty folder.
 """
 import os
 import subprocess
@@ -55,8 +55,9 @@ def check(case):
     (top / "job/other").mkdir()
     (top / "link").symlink_to("job/work")
     command = [os.environ["PROGRAM"], "watch", spelling.format(top=top), "--excess", "1"]
+    command += ["--poll", "1s"]
     with open(top / "log", "w") as log:
-        watcher = subprocess.Popen(command + ["--poll", "1s"], cwd=top / place, stdout=log, stderr=log)
+        watcher = subprocess.Popen(command, cwd=top / place, stdout=log, stderr=log)
     try:
         wait_for(lambda: "files=0" in (top / "log").read_text(), case)
         subprocess.check_call(change, shell=True, cwd=top)
