@@ -98,9 +98,7 @@ claim never uses CoreFile.save except [count, Watcher.update]
 
 // A watcher that's asked to save has been given a file, and its name was checked before any look.
 claim before Watcher.update(watcher, _, _) {
-  any cli.read<Command> returned command {
-    (watcher.core_file is none) == (save_of(command) is none)
-  }
+  any cli.read<Command> returned command { (watcher.saver is none) == (save_of(command) is none) }
 }
 
 claim before Follower.catch_up(_, _, _) {

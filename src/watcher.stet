@@ -1,27 +1,19 @@
 // Keeps the stop file in step with the relations in a folder.
 import io
-import system
 import ./core_file { CannotSave, CoreFile }
 import ./follower { Audit, Follower, Status }
 import ./output { Output }
 import ./polynomials { Polynomials }
+import ./saver { Owed, Saver }
 import ./stop_file
 
 pub type Watcher {
   pub readonly needed_excess: Int,
-  pub readonly core_file: CoreFile?,
+  pub readonly saver: Saver?,
   follower: Follower,
-  owed: Owed,
   printed: Status? = none,
   saw_link: Bool = false,
-  save_failure: CannotSave? = none,  // what's been reported of the present stop's save
 }
-
-// The save that's to be made even though a watcher's stop file stands.
-type Owed =
-  | nothing
-  | first_save   // the stop file may be an earlier run's
-  | another_try  // the save for this run's stop file failed, perhaps only in a sync
 
 type Step = leave | write | take_back | only_save
 
@@ -37,11 +29,16 @@ pub fn Watcher.new(
   take job: Polynomials? = none,
   take core_file: CoreFile? = none,
 ) -> Watcher {
-  claim (result.owed is :first_save) == (result.core_file is not none)
+  claim (result.owed() is :first_save) == (result.saver is not none)
 
-  owed: Owed = if core_file is none { :nothing } else { :first_save }
-  Watcher { needed_excess, core_file, follower: Follower.new(job), owed }
+  Watcher {
+    needed_excess,
+    saver: core_file.map(file => Saver.new(file)),
+    follower: Follower.new(job),
+  }
 }
+
+fn Watcher.owed(self) -> Owed { @saver?.owed else :nothing }
 
 spec fn excess_in(seen: Status) -> Int { seen.counts.core_relations - seen.counts.core_primes }
 
@@ -57,7 +54,7 @@ spec fn was_always_ours() -> Bool {
 }
 
 pub fn Watcher.update(edit self, folder: io.Folder, audit: Audit) {
-  claim @needed_excess == old @needed_excess and identical(@core_file, old @core_file)
+  claim @needed_excess == old @needed_excess and identical(@saver?.file, (old @saver)?.file)
 
   claim before stop_file.write(_, _) {
     last Follower.catch_up returned seen and excess_in(seen) >= old @needed_excess
@@ -80,7 +77,7 @@ pub fn Watcher.update(edit self, folder: io.Folder, audit: Audit) {
   // A save is over before the stop file appears. It's of a core that has enough, and it's only
   // begun beside a stop file if that's a watcher's, and a save is owed.
   claim before stop_file.write(_, _) {
-    old @core_file is none or CoreFile.save returned _ or CoreFile.save failed _
+    (old @saver) is none or CoreFile.save returned _ or CoreFile.save failed _
   }
 
   claim before CoreFile.save(_, follower) {
@@ -93,23 +90,23 @@ pub fn Watcher.update(edit self, folder: io.Folder, audit: Audit) {
     was_confirmed()
       and stop_file.write never called
       and (last stop_file.inspect returned :missing
-        or last stop_file.inspect returned :ours and (old @owed) is not :nothing)
+        or last stop_file.inspect returned :ours and (old self).owed() is not :nothing)
   }
 
   claim CoreFile.save.calls.size <= 1
 
   // The first save is owed until it's been tried, or the earlier stop file has gone.
-  claim (@owed is :first_save)
-    == ((old @owed) is :first_save and CoreFile.save never called and was_always_ours())
+  claim (@owed() is :first_save)
+    == ((old self).owed() is :first_save and CoreFile.save never called and was_always_ours())
 
   // Another is owed after a sync has failed, unless that was in the first.
-  claim (@owed is :another_try)
-    == ((old @owed) is :another_try and CoreFile.save never called
+  claim (@owed() is :another_try)
+    == ((old self).owed() is :another_try and CoreFile.save never called
       or CoreFile.save failed CannotSave { may_be_sync: true, .. }
-        and not ((old @owed) is :first_save and was_always_ours()))
+        and not ((old self).owed() is :first_save and was_always_ours()))
 
   // What's owed is tried as soon as there's enough.
-  claim if succeeds and (old @owed) is not :nothing and @core_file is not none {
+  claim if succeeds and (old self).owed() is not :nothing {
     CoreFile.save called
       or (any Follower.catch_up returned seen { excess_in(seen) < old @needed_excess })
       or not was_always_ours()
@@ -157,42 +154,26 @@ pub fn Watcher.update(edit self, folder: io.Folder, audit: Audit) {
 
   // The stop file is left untouched, so that no worker resumes.
   if step is :only_save {
-    @save_core()
-    @forget_save_failure()
+    edit saver = @saver else panic("only a saver owes a save")
+    saver.save(edit @follower)
+    saver.finish_stop()
     return
   }
 
   // Saving the core can take a while too, so it's followed by one more look.
-  if step is :write and @core_file is not none {
-    @save_core()
+  if step is :write and edit @saver is some(saver) {
+    saver.save(edit @follower)
     if @next_step(folder, @look(folder, :no_files)) != step { return }
   }
 
   if step is :write {
     stop_file.write(folder, status.summary())
-    @forget_save_failure()
+    if edit @saver is some(saver) { saver.finish_stop() }
     Output.print(:stop_file, "enough: wrote {stop_file.name}")
   } else {
     stop_file.take_back(folder)
     Output.print(:stop_file, "no longer enough: removed {stop_file.name}")
   }
-}
-
-// The workers are told to stop even if this fails. If the stop file can't be written either, as on
-// a full disk, both are tried at every look.
-fn Watcher.save_core(edit self) {
-  file = @core_file else return
-  was_owed = replace(edit @owed, :nothing)
-  file.save(edit @follower) catch failure {
-    if failure.may_be_sync and was_owed is not :first_save { @owed = :another_try }
-    if @save_failure != failure { Log.line("enough: {system.unquoted_line(failure.message)}") }
-    @save_failure = failure
-  }
-}
-
-// The next stop's save is news, even if it fails in the same way.
-fn Watcher.forget_save_failure(edit self) {
-  if @owed is :nothing { @save_failure = none }
 }
 
 fn Watcher.look(edit self, folder: io.Folder, audit: Audit) -> Status {
@@ -216,6 +197,6 @@ fn Watcher.next_step(edit self, folder: io.Folder, status: Status) -> Step {
   }
 
   @saw_link = found is :link
-  if found is not :ours and @owed is :first_save { @owed = :nothing }
-  step_for(found, status.counts.is_enough(@needed_excess), @owed is not :nothing)
+  if found is not :ours and edit @saver is some(saver) { saver.cancel_first_save() }
+  step_for(found, status.counts.is_enough(@needed_excess), @owed() is not :nothing)
 }

@@ -715,7 +715,7 @@ test "whatever earlier runs left, a script goes on when it has enough, and with 
     }
 
     is_enough = squares.size >= watcher.needed_excess
-    if is_enough and not is_by_hand and not has_saved and watcher.core_file is not none {
+    if is_enough and not is_by_hand and not has_saved and watcher.saver is not none {
       expected = squares
     }
 
