@@ -34,6 +34,8 @@ pub fn run(
   var changes = start_watch(path), watcher = Watcher.new(needed_excess, job, core_file)
   var next_audit = Clock.monotonic() + audit_interval, last_failure: io.Error? = none
   loop {
+    invariant identical(watcher.saver?.file, old core_file)
+
     var audit = Audit.no_files
     if Clock.monotonic() >= next_audit {
       audit = :changed_files

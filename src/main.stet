@@ -54,13 +54,13 @@ const default_excess = 64
 const not_enough: u8 = 1
 const trouble: u8 = 2
 
-// The stop file is all that's changed through the folder, and only `Watcher.update` does that.
+// The stop file is all that's changed through the folder, and only the watcher's steps do that.
 claim before io.Folder.save_new(_, name, _, _, _) { name == "STOP" }
 claim before io.Folder.remove(_, name, _) { name == "STOP" }
 claim never uses io.Folder.save_new except [stop_file.write]
 claim never uses io.Folder.remove except [stop_file.take_back]
-claim never uses stop_file.write except [Watcher.update]
-claim never uses stop_file.take_back except [Watcher.update]
+claim never uses stop_file.write except [Watcher.write_stop]
+claim never uses stop_file.take_back except [Watcher.take_back_stop]
 
 // Nothing is removed unless it has just been read, and had the watcher's mark.
 claim before io.Folder.remove(_, _, _) {
@@ -69,14 +69,14 @@ claim before io.Folder.remove(_, _, _) {
     and contents.starts_with("# enough relations to stop: ")
 }
 
-// The goal is the one on the command line.
-claim before Watcher.update(watcher, _, _) {
-  any cli.read<Command> returned command {
-    command is :watch(_, options) and watcher.needed_excess == options.excess
-  }
-}
+// The watcher goes by the command line, in each update and in each of its steps.
+claim before Watcher.update(watcher, _, _) { is_as_asked(watcher) }
+claim before Watcher.write_stop(watcher, _) { is_as_asked(watcher) }
+claim before Watcher.take_back_stop(watcher, _) { is_as_asked(watcher) }
+claim before Watcher.save_beside_stop(watcher, _) { is_as_asked(watcher) }
 
-// So are the polynomials. They're read once, and there's no look at the folder if they're refused.
+// The polynomials are the command line's. They're read once, and there's no look if they're
+// refused.
 claim before load_job(poly) {
   not load_job called
     and any cli.read<Command> returned command { identical(poly, poly_of(command)) }
@@ -94,13 +94,9 @@ claim before io.save_with(path, _, _) {
 }
 
 claim never uses io.save_with except [CoreFile.save]
-claim never uses CoreFile.save except [count, Watcher.update]
+claim never uses CoreFile.save except [count, Watcher.write_stop, Watcher.save_beside_stop]
 
-// A watcher that's asked to save has been given a file, and its name was checked before any look.
-claim before Watcher.update(watcher, _, _) {
-  any cli.read<Command> returned command { (watcher.saver is none) == (save_of(command) is none) }
-}
-
+// That file's name is checked before any look.
 claim before Follower.catch_up(_, _, _) {
   any cli.read<Command> returned command { save_of(command) is none or CoreFile.new returned _ }
 }
@@ -198,6 +194,15 @@ fn print_useful(edit follower: Follower) {
   claim io.printed() == (old follower).useful_texts().flat_map(text => "{text}\n".bytes)
 
   follower.each_in_core(text => Console.print(text))
+}
+
+// Says that the watcher has the command line's goal, and saves just if that names a file.
+spec fn is_as_asked(watcher: Watcher) -> Bool {
+  any cli.read<Command> returned command {
+    command is :watch(_, options)
+      and watcher.needed_excess == options.excess
+      and (watcher.saver is none) == (options.save is none)
+  }
 }
 
 spec fn poly_of(command: Command) -> cli.File? {
