@@ -3,6 +3,7 @@
 import file_details
 import io
 import system { FileTime }
+import ./links { Links }
 import ./polynomials { Polynomials }
 import ./pool { Counts, FileId, Pool }
 import ./stop_file
@@ -23,7 +24,7 @@ pub type Audit = no_files | changed_files | all_files
 data Version { size: Int, modified: FileTime, changed: FileTime }
 
 type Followed {
-  name: Text = "",  // where it was last found
+  name: Text = "",  // where it was last found, and so where it's synced
   tail: Tail,
   version: Version? = none,
   needs_audit: Bool = false,
@@ -41,9 +42,7 @@ pub type Follower {
   pub readonly job: Polynomials?,
   pool: Pool,
   files: Map<FileId, Followed> = Map(),
-  // The names of each file that has several, as this look and the one before it found them.
-  links: Map<Text, FileId> = Map(),
-  earlier_links: Map<Text, FileId> = Map(),
+  links: Links = Links.new(),
   pub readonly problems: Set<Text> = Set(),  // what couldn't be read at the last look
 }
   // No relation is left behind by a file that's no longer followed.
@@ -89,7 +88,7 @@ pub fn Follower.catch_up(edit self, folder: io.Folder, audit: Audit) -> Status {
     }
   }
 
-  @earlier_links = replace(edit @links, Map())
+  @links.begin_look()
   var found = Set<FileId>(), problems = Set<Text>()
   for _ in 0..max_sweeps {
     invariant every id: FileId { found.has(id) == Follower.follow returned id }
@@ -283,12 +282,7 @@ fn Follower.follow(
   // Once in a look is enough.
   audit = if found.has(id) { Audit.no_files } else { asked }
   edit followed = @files.get_or_insert(id, Followed { tail: Tail.new() })
-  has_new_name = name != followed.name and @earlier_links.get(name) != id
-  if name != followed.name and found.has(id) {
-    @links[followed.name] = id
-    @links[name] = id
-  }
-
+  has_new_name = @links.visit(id, name, latest: followed.name, is_repeat: found.has(id))
   if followed.was_rewritten(file, version, if has_new_name { :all_files } else { audit }) {
     @pool.withdraw(id)
     followed = Followed { tail: Tail.new() }
