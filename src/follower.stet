@@ -31,6 +31,31 @@ type Followed {
   rejected_lines: Int = 0,
 }
 
+// What a file's version shows, since a look last came to it.
+type Change =
+  | settled
+  | unsettled  // no change, but no audit has settled the one before
+  | grown
+  | altered  // it has changed, but has nothing new at its end
+
+// How to make sure that a file still begins with what has been read.
+type Check =
+  | nothing
+  | last_bytes
+  | every_byte
+  | audit  // every byte, and that settles a file that hasn't changed
+
+// A file is audited once in a look, however often the look comes to it. A new name may be a
+// rename, or a new file that got an old one's inode, and only reading it again tells which.
+table check_for(asked: Audit, is_repeat: Bool, has_new_name: Bool, change: Change) -> Check {
+  :all_files     | false | _    | _                                => :audit
+  :changed_files | false | _    | :unsettled or :grown or :altered => :audit
+  _              | _     | true | _                                => :every_byte
+  _              | _     | _    | :altered                         => :every_byte
+  _              | _     | _    | :grown                           => :last_bytes
+  _              | _     | _    | :settled or :unsettled           => :nothing
+}
+
 pub data Status { counts: Counts, files: Int, rejected_lines: Int }
 
 pub fn Status.summary(self) -> Text {
@@ -249,13 +274,12 @@ fn is_ignored(name: Str) -> Bool { name == stop_file.name or is_hidden(name) }
 pub fn is_hidden(name: Str) -> Bool { name.starts_with(".") or name.contains("/.") }
 
 // No file is held open between looks, so there can be more of them than descriptors. A new file
-// that gets an old one's inode then looks like a rewrite, and is handled as one. Under a new name
-// it may also look like a rename, and only reading it again tells which.
+// that gets an old one's inode then looks like a rewrite, and is handled as one.
 fn Follower.follow(
   edit self,
   folder: io.Folder,
   name: Str,
-  asked: Audit,
+  audit: Audit,
   found: Set<FileId>,
 ) -> FileId {
   claim if succeeds { @files.has(result) }
@@ -279,18 +303,18 @@ fn Follower.follow(
   id = FileId { device: metadata.device, inode: metadata.inode }
   version = Version { size: metadata.size, modified: metadata.modified, changed: metadata.changed }
 
-  // Once in a look is enough.
-  audit = if found.has(id) { Audit.no_files } else { asked }
   edit followed = @files.get_or_insert(id, Followed { tail: Tail.new() })
-  has_new_name = @links.visit(id, name, latest: followed.name, is_repeat: found.has(id))
-  if followed.was_rewritten(file, version, if has_new_name { :all_files } else { audit }) {
+  is_repeat = found.has(id)
+  has_new_name = @links.visit(id, name, latest: followed.name, is_repeat)
+  check = check_for(audit, is_repeat, has_new_name, followed.change_to(version))
+  if followed.was_rewritten(file, check) {
     @pool.withdraw(id)
     followed = Followed { tail: Tail.new() }
   }
 
   // An audit only settles a file that has stopped changing, since one more write within the same
   // tick of the disk's clock would leave the version as it is.
-  followed.needs_audit = followed.version != version or followed.needs_audit and audit is :no_files
+  followed.needs_audit = followed.version != version or followed.needs_audit and check is not :audit
   followed.version = version
   followed.name = name
 
@@ -330,17 +354,20 @@ fn Followed.read_new_lines(
   })
 }
 
-fn Followed.was_rewritten(self, file: io.File, version: Version, audit: Audit) -> Bool {
-  has_changed = @version != version
-  has_grown = version.size > @tail.offset
-  reads_again = match audit {
-    :no_files => has_changed and not has_grown
-    :changed_files => has_changed or @needs_audit
-    :all_files => true
+fn Followed.change_to(self, version: Version) -> Change {
+  if @version == version {
+    return if @needs_audit { :unsettled } else { :settled }
   }
 
-  if reads_again { return not @tail.is_intact(file) }
-  has_changed and not @tail.ends_as_it_did(file)
+  if version.size > @tail.offset { :grown } else { :altered }
+}
+
+fn Followed.was_rewritten(self, file: io.File, check: Check) -> Bool {
+  match check {
+    :nothing => false
+    :last_bytes => not @tail.ends_as_it_did(file)
+    :every_byte | :audit => not @tail.is_intact(file)
+  }
 }
 
 fn log_rejection(name: Str, line_number: Int, flaw: relations.Flaw, count: Int) {
