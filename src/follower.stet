@@ -88,6 +88,13 @@ spec fn are_true_of(job: Polynomials?, pool: Pool) -> Bool {
   }
 }
 
+// Says that the file still has each relation that it had, unless some file was found rewritten.
+spec fn has_kept_relations(id: FileId, before: Pool, after: Pool) -> Bool {
+  Followed.was_rewritten returned true or every text: Text {
+    if before.has(id, text) { after.has(id, text) }
+  }
+}
+
 pub spec fn Follower.has_counts(self, counts: Counts) -> Bool { @pool.has_counts(counts) }
 pub spec fn Follower.useful_texts(self) -> [Text] { @pool.useful_texts() }
 
@@ -105,12 +112,8 @@ pub fn Follower.catch_up(edit self, folder: io.Folder, audit: Audit) -> Status {
   }
 
   // And they keep their relations, unless one was rewritten.
-  claim if succeeds and not Followed.was_rewritten returned true {
-    every id, _ in @files {
-      every text: Text {
-        if (old @pool).has(id, text) { @pool.has(id, text) }
-      }
-    }
+  claim if succeeds {
+    every id, _ in @files { has_kept_relations(id, old @pool, @pool) }
   }
 
   @links.begin_look()
@@ -118,11 +121,7 @@ pub fn Follower.catch_up(edit self, folder: io.Folder, audit: Audit) -> Status {
   for _ in 0..max_sweeps {
     invariant every id: FileId { found.has(id) == Follower.follow returned id }
     invariant every id in found { @files.has(id) }
-    invariant Followed.was_rewritten returned true or every id: FileId {
-      every text: Text {
-        if (old @pool).has(id, text) { @pool.has(id, text) }
-      }
-    }
+    invariant every id: FileId { has_kept_relations(id, old @pool, @pool) }
 
     had_every_name = @sweep(folder, audit, edit found, edit problems)
     if had_every_name and @files.all((id, _) => found.has(id)) { break }
@@ -161,11 +160,7 @@ fn Follower.sweep(
 
   claim every id in found { @files.has(id) or (old found).has(id) }
   claim every id, _ in old @files { @files.has(id) }
-  claim Followed.was_rewritten returned true or every id: FileId {
-    every text: Text {
-      if (old @pool).has(id, text) { @pool.has(id, text) }
-    }
-  }
+  claim every id: FileId { has_kept_relations(id, old @pool, @pool) }
 
   // `walk` would give up on a whole folder if it couldn't look up one entry.
   var names = folder.list_names(), next = 0, had_every_name = true
@@ -176,11 +171,7 @@ fn Follower.sweep(
 
     invariant every id in found { @files.has(id) or (old found).has(id) }
     invariant every id, _ in old @files { @files.has(id) }
-    invariant Followed.was_rewritten returned true or every id: FileId {
-      every text: Text {
-        if (old @pool).has(id, text) { @pool.has(id, text) }
-      }
-    }
+    invariant every id: FileId { has_kept_relations(id, old @pool, @pool) }
 
     name = names[next]
     next += 1
