@@ -5,12 +5,13 @@ import ./jobs
 import ./model { Pair }
 import ./mover { Move, Mover }
 import ./polynomials
+import ./pool { core_values }
+import ./quirks { Quirk }
+import ./work_folder { append, work }
 
 with Fs, Disk, FileInfo, FileControl = FakeDisk.new(), Log = FakeLog.new()
 
-fn work() -> io.Folder { io.Folder.open_or_create("work") }
 fn lines_for(values: [Int]) -> Text { values.map(value => model.line_for(value)).join("") }
-fn append(name: Str, text: Str) { work().open_to_write(name).add(text) }
 
 // Keeps the inode, as `cp` does.
 fn overwrite(name: Str, text: Str) {
@@ -21,12 +22,6 @@ fn overwrite(name: Str, text: Str) {
 
 fn Follower.relations_after(edit self, audit: Audit) -> Int {
   @catch_up(work(), audit).counts.relations
-}
-
-fn Follower.core_values(edit self) -> List<Int> {
-  var values = List<Int>()
-  @each_in_core(text => values.push(text.cut(':').0.to_int() else panic("it has a value")))
-  values.sorted()
 }
 
 test "folders are entered, and hidden names aren't" {
@@ -48,39 +43,6 @@ test "every other name is read, however deep it lies" {
 
   work().remove(name)
   expect follower.relations_after(:no_files) == 0
-}
-
-// Real disks do these things, and the fake one doesn't.
-type Quirk = same_inode | stopped_clock
-
-Quirk is FileInfo {
-  forward stat,
-    id_of,
-    open_parent,
-    read_folder,
-    read_names,
-    read_link_in,
-    disk_space,
-    get_attribute,
-    read_attributes,
-    check_access,
-    has_writer_in,
-    real_path_of,
-    take_cause,
-    forget_causes,
-    are_new_files_private
-
-  fn stat_of(self, file: system.OpenFile) -> FileInfo.stat_of {
-    answer = FileInfo.stat_of(file)
-    :ok(metadata) = answer else return answer
-    if metadata.kind is not :file { return answer }
-
-    tick = FileTime.from_seconds(0)
-    :ok(match self {
-      :same_inode => unix.Metadata { ..metadata, inode: 12 }
-      :stopped_clock => unix.Metadata { ..metadata, modified: tick, changed: tick }
-    })
-  }
 }
 
 test "files on two disks are two files, even with one inode number" {
@@ -140,7 +102,7 @@ test "a rewrite of the same size shows at once, even if its modification time is
   file_details.set_times("work/a", before.modified, before.accessed)
   append("b", lines_for([56, 6, 24]))
   _ = follower.catch_up(work(), :no_files)
-  expect follower.core_values() == [6, 14, 24, 56]
+  expect core_values(edit follower.pool) == [6, 14, 24, 56]
 }
 
 test "a file that's renamed or linked isn't taken for a new one" {
@@ -158,12 +120,12 @@ test "a file that's renamed twice during a look still counts, known or not" {
   if each(false, true) { expect follower.relations_after(:no_files) == 1 }
 
   first = each(0..8)
-  var mover = Mover.new([
+  mover = Mover.new([
     Move { call: first, from: "work/a", to: "work/b" },
     Move { call: first + each(0..8), from: "work/b", to: "work/c" },
   ])
 
-  with FileInfo = edit mover { expect follower.relations_after(:no_files) == 1 }
+  with FileInfo = Quirk.moving(mover) { expect follower.relations_after(:no_files) == 1 }
 }
 
 test "a folder and a file that trade names during a look are both read" {
@@ -172,13 +134,13 @@ test "a folder and a file that trade names during a look are both read" {
   append("b", lines_for([10]))
   call = each(0..12)
   var follower = Follower.new()
-  var mover = Mover.new([
+  mover = Mover.new([
     Move { call, from: "work/a", to: "work/c" },
     Move { call, from: "work/b", to: "work/a" },
     Move { call, from: "work/c", to: "work/b" },
   ])
 
-  with FileInfo = edit mover {
+  with FileInfo = Quirk.moving(mover) {
     expect follower.survey(work()).counts.relations == 2 and Log.lines.is_empty()
   }
 }
@@ -202,8 +164,8 @@ test "a file that's moved during an audit is still audited" {
   expect follower.relations_after(:no_files) == 2
 
   overwrite("a", "10: 2 7\n{rest}{rest}")
-  var mover = Mover.new([Move { call: each(0..6), from: "work/a", to: "work/b" }])
-  with FileInfo = edit mover { expect follower.relations_after(:all_files) == 1 }
+  mover = Mover.new([Move { call: each(0..6), from: "work/a", to: "work/b" }])
+  with FileInfo = Quirk.moving(mover) { expect follower.relations_after(:all_files) == 1 }
 }
 
 test "a file that can't be read doesn't count until it can, and is reported once" {
@@ -269,7 +231,7 @@ test "it agrees with the model, whatever is done to the files" (actions: List<Ac
       core_primes: model.count_primes(core),
     }
 
-    expect follower.core_values() == core and follower.status().files == present.size
+    expect core_values(edit follower.pool) == core and follower.status().files == present.size
   }
 }
 
@@ -324,7 +286,7 @@ test "only what the files have now counts, however names and inodes pass between
     _ = follower.catch_up(work(), :no_files)
     last_found = names_and_inodes()
     values = names_in_use().filter_map(each => work().read_text(each).cut(':').0.to_int())
-    expect follower.core_values() == Set.of(values).keys().sorted()
+    expect core_values(edit follower.pool) == Set.of(values).keys().sorted()
   }
 }
 

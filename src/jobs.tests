@@ -1,4 +1,4 @@
-// The polynomials of the ticket's cases.
+// The polynomials of two jobs for the number field sieve, of 6 digits and of 100.
 
 // Its values are 2a − 81b and 6a³ − a²b + 7ab² − 5b³.
 pub const small =

@@ -9,6 +9,7 @@ import unix
 import ./jobs
 import ./model
 import ./mover { Mover }
+import ./quirks { Quirk }
 import ./readers { FakeStreams }
 import ./standard_streams { Stream }
 
@@ -413,8 +414,8 @@ test "count and core don't miss a file that's renamed while they read" with scen
 
 test "count and core find every file, wherever and whenever it's moved" (seed: u64)
     with Fs, Disk, FileInfo, FileControl = FakeDisk.new(), Console = FakeStdout.new() {
-  var mover = Mover.drawn(seed, calls: each(20, 150))
-  with FileInfo = edit mover {
+  mover = Mover.drawn(seed, calls: each(20, 150))
+  with FileInfo = Quirk.moving(mover) {
     if each(false, true) {
       expect count("work", Goal { excess: 8 }) == 0
       expect Console.out == "files=8 rejected=0 relations=8 core=8 primes=0 excess=8\n"

@@ -10,9 +10,9 @@ fn Pool.add_values(edit self, number: Int, values: [Int]) {
   }
 }
 
-fn Pool.core_values(edit self) -> List<Int> {
+pub fn core_values(edit pool: Pool) -> List<Int> {
   var values = List<Int>()
-  @each_in_core(text => values.push(text.cut(':').0.to_int() else panic("it has a value")))
+  pool.each_in_core(text => values.push(text.cut(':').0.to_int() else panic("it has a value")))
   values.sorted()
 }
 
@@ -36,7 +36,7 @@ test "a relation counts until the last file that has it is withdrawn" {
   pool.add_values(3, [6])
   pool.withdraw(file(1))
   pool.withdraw(file(1))
-  expect pool.core_values() == [6, 10, 15]
+  expect core_values(edit pool) == [6, 10, 15]
 
   pool.withdraw(file(2))
   expect pool.counts() == Counts { relations: 1, core_relations: 0, core_primes: 0 }
@@ -58,7 +58,7 @@ test "it agrees with the model while files grow and are withdrawn" (seed: u64) {
     if rng.below(3) > 0 { continue }
     values = files.flat_map(each => each)
     core = model.core_of(values)
-    expect pool.core_values() == core
+    expect core_values(edit pool) == core
     expect pool.counts() == Counts {
       relations: Set.of(values).size,
       core_relations: core.size,

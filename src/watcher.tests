@@ -4,7 +4,9 @@ import system { FakeDisk, FakeLog, FakeStdout }
 import unix
 import ./model
 import ./mover { Move, Mover }
+import ./quirks { Quirk }
 import ./readers { Readers }
+import ./work_folder { append_unsynced, work }
 
 with Fs, Disk, FileInfo, FileControl = FakeDisk.new(),
   Log = FakeLog.new(),
@@ -21,7 +23,6 @@ const padding: Text = "#\n".repeat(200)
 const link_warning =
   "enough: STOP is a link, which workers may not see and the watcher won't replace"
 
-fn work() -> io.Folder { io.Folder.open_or_create("work") }
 fn printed() -> List<Text> { Console.out.utf8_lossy().lines().map(line => copy line) }
 
 fn Watcher.stops(edit self) -> Bool {
@@ -334,60 +335,33 @@ test "the stop file stays while the files are tidied into another folder" {
   var watcher = Watcher.new(39)
   expect watcher.stops()
 
-  var mover = Mover.new(List.filled_by(40, n => {
+  mover = Mover.new(List.filled_by(40, n => {
     Move { call: 12 * n, from: "work/todo/{40 - n}", to: "work/done/{40 - n}" }
   }))
 
-  with FileInfo = edit mover {
+  with FileInfo = Quirk.moving(mover) {
     while work().exists("todo/1") { expect watcher.stops() }
   }
 }
 
 test "moving files within the folder is no news, wherever and whenever it's done" (seed: u64) {
-  var mover = Mover.drawn(seed, calls: each(20, 150)), watcher = Watcher.new(8)
+  mover = Mover.drawn(seed, calls: each(20, 150))
+  var watcher = Watcher.new(8)
   expect watcher.stops()
 
   before = printed()
-  with FileInfo = edit mover {
+  with FileInfo = Quirk.moving(mover) {
     for _ in 0..6 { expect watcher.stops() }
   }
 
   expect printed() == before
 }
 
-// The fake disk doesn't go by other users' modes. This makes a file that we can't read look like
-// one that its owner can.
-data OtherOwners {}
-
-OtherOwners is FileInfo {
-  forward stat_of,
-    id_of,
-    open_parent,
-    read_folder,
-    read_names,
-    read_link_in,
-    disk_space,
-    get_attribute,
-    read_attributes,
-    check_access,
-    has_writer_in,
-    real_path_of,
-    take_cause,
-    forget_causes,
-    are_new_files_private
-
-  fn stat(self, at: system.At, follow: Bool) -> FileInfo.stat {
-    answer = FileInfo.stat(at, follow)
-    :ok(metadata) = answer else return answer
-    :ok(unix.Metadata { ..metadata, mode: metadata.mode | 0o400 })
-  }
-}
-
 test "another user's private file doesn't hold up the stop file" {
   work().save("a", three + fourth)
   work().save(each("b", ".b.swp"), "", mode: 0o200)
   var watcher = Watcher.new(1)
-  with FileInfo = OtherOwners {} { expect watcher.stops() }
+  with FileInfo = Quirk.other_owners { expect watcher.stops() }
 }
 
 type Clutter = private_file | private_folder | sealed_folder | link | broken_link | pipe
@@ -413,7 +387,7 @@ test "nothing else in the folder holds up the stop file" {
   }
 
   var watcher = Watcher.new(1)
-  with FileInfo = OtherOwners {} { expect watcher.stops() }
+  with FileInfo = Quirk.other_owners { expect watcher.stops() }
 }
 
 test "relations that arrive during the audit don't stop the workers until they're synced" {
@@ -465,8 +439,6 @@ test "a count after a power cut agrees with the stop file, wherever the files ar
   Disk.restart(each(0..4))
   expect work().exists("STOP") and next_run.survey(work()).counts.excess() == needed
 }
-
-fn append_unsynced(name: Str, text: Str) { work().open_to_write(name, durable: false).add(text) }
 
 test "a file with a bad line outlasts a power cut too" {
   append_unsynced("a", "4: 2 2\n12: 2 2 5\n")
