@@ -34,17 +34,49 @@ fn simulated_main() -> u8 {
   with Streams = SimulatedStreams {} { run_command_line() }
 }
 
-fn with_files(scene: fn()) {
+const two_workers: List<(Str, [u8])> = [("work/a", first), ("work/b", second)]
+
+// Runs the scene on a machine that has the program and these files. A name that ends with a slash
+// makes an empty folder.
+fn with_files(files: [(Str, [u8])], scene: fn()) {
+  folders = files.map(file => file.0).filter(name => name.ends_with("/"))
   scenarios.run(
     simulated_main,
     autostart: false,
-    files: [("work/a", first), ("work/b", second)],
-    scene,
+    files: files.filter(file => not folders.has(file.0)),
+    () => {
+      for folder in folders {
+        write_file("{folder}.keep", "")
+        remove_file("{folder}.keep")
+      }
+
+      scene()
+    },
   )
 }
 
+// The test is run again for each of the file operations that `work` makes, with `interrupt` just
+// before that one. `work` has to make fewer than `limit`.
+fn at_each_file_operation<T>(
+  limit: Int,
+  work: concurrent fn() -> T,
+  interrupt: concurrent fn(Int),
+) -> T {
+  operation = each(1..=limit)
+  (result, interrupted) = sim.pause_at_file_operation(operation, 1m, work, interrupt)
+  if operation == limit { expect interrupted is none }  // So no operation was left out.
+  result
+}
+
+// Returns a watcher that has had the time for its first update.
+fn start_and_wait(command: Str) -> scenarios.HostProcess {
+  started = start_command(command)
+  wait(500ms)
+  started
+}
+
 test "count says whether there's enough" with scenarios {
-  with_files(() => {
+  with_files(two_workers, () => {
     stdout = "files=2 rejected=0 relations=6 core=4 primes=3 excess=1\n"
     expect run_command("count work --excess 1") == CommandResult { stdout }
     expect run_command("count work --excess 2") == CommandResult { exit_code: 1, stdout }
@@ -58,55 +90,43 @@ fn squares(count: Int) -> Text {
 }
 
 test "an excess of 64 is enough by default, and 63 isn't" with scenarios {
-  scenarios.run(simulated_main, autostart: false, files: [("work/a", squares(63))], () => {
+  with_files([("work/a", squares(63))], () => {
     watch = start_command("watch work")
-    expect consistently(5s, () => not is_stopped()) and run_command("count work").exit_code == 1
+    expect consistently(5s, () => not is_stopped())
+    expect run_command("count work") == CommandResult {
+      exit_code: 1,
+      stdout: "files=1 rejected=0 relations=63 core=63 primes=0 excess=63\n",
+    }
 
     write_file("work/a", squares(64))
-    expect becomes_true(2s, () => is_stopped()) and run_command("count work").exit_code == 0
+    expect becomes_true(2s, () => is_stopped())
+    expect run_command("count work")
+      == CommandResult { stdout: "files=1 rejected=0 relations=64 core=64 primes=0 excess=64\n" }
     watch.signal(:kill)
   })
 }
 
-fn run_on(files: [(Str, [u8])], command: Str, expected: CommandResult) {
-  scenarios.run(simulated_main, autostart: false, files: files, () => {
-    expect run_command(command) == expected
-  })
-}
-
 test "a file with a bad line still counts" with scenarios {
-  run_on([("work/a", "4: 2 2\n12: 2 2 5\n")], "count work --excess 1", CommandResult {
-    stdout: "files=1 rejected=1 relations=1 core=1 primes=0 excess=1\n",
-    stderr: "enough: work/a, line 2: the factors don't multiply to the value\n",
+  with_files([("work/a", "4: 2 2\n12: 2 2 5\n")], () => {
+    expect run_command("count work --excess 1") == CommandResult {
+      stdout: "files=1 rejected=1 relations=1 core=1 primes=0 excess=1\n",
+      stderr: "enough: work/a, line 2: the factors don't multiply to the value\n",
+    }
   })
 }
 
 test "a file in a subfolder counts" with scenarios {
   stdout = "files=2 rejected=0 relations=2 core=2 primes=0 excess=2\n"
-  run_on(
-    [("work/done/a", "4: 2 2\n"), ("work/b", "9: 3 3\n")],
-    "count work --excess 2",
-    CommandResult { stdout },
-  )
+  with_files([("work/done/a", "4: 2 2\n"), ("work/b", "9: 3 3\n")], () => {
+    expect run_command("count work --excess 2") == CommandResult { stdout }
+  })
 }
 
 test "an even power dooms nothing" with scenarios {
   stdout = "files=1 rejected=0 relations=3 core=2 primes=1 excess=1\n"
-  run_on([("work/a", "147: 3 7^2\n3: 3\n22: 2 11\n")], "count work --excess 1", CommandResult {
-    stdout,
+  with_files([("work/a", "147: 3 7^2\n3: 3\n22: 2 11\n")], () => {
+    expect run_command("count work --excess 1") == CommandResult { stdout }
   })
-}
-
-test "count asks for an excess of 64 by default" with scenarios {
-  count = each(63, 64)
-  run_on(
-    [("work/a", List.filled_by(count, n => model.line_for((n + 2) * (n + 2))).join(""))],
-    "count work",
-    CommandResult {
-      exit_code: if count == 64 { 0 } else { 1 },
-      stdout: "files=1 rejected=0 relations={count} core={count} primes=0 excess={count}\n",
-    },
-  )
 }
 
 test "a prime has to be below 2^63, and a line can have 4,096 bytes" with scenarios {
@@ -117,33 +137,28 @@ test "a prime has to be below 2^63, and a line can have 4,096 bytes" with scenar
     "9: 3 3 #".pad_end(4097, 'x'),
   ]
 
-  scenarios.run(
-    simulated_main,
-    autostart: false,
-    files: [("work/a", "{lines.join("\n")}\n")],
-    () => {
-      counted = run_command("count work --excess 2")
-      expect counted.stdout == "files=1 rejected=2 relations=2 core=2 primes=0 excess=2\n"
-      expect counted.exit_code == 0 and counted.stderr.contains("long")
-    },
-  )
+  with_files([("work/a", "{lines.join("\n")}\n")], () => {
+    counted = run_command("count work --excess 2")
+    expect counted.stdout == "files=1 rejected=2 relations=2 core=2 primes=0 excess=2\n"
+    expect counted.exit_code == 0 and counted.stderr.contains("long")
+  })
 }
 
 test "core doesn't read the stop file" with scenarios {
-  run_on([("work/a", "4: 2 2\n6: 2 3\n"), ("work/STOP", "9: 3 3\n")], "core work", CommandResult {
-    stdout: "4: 2^2\n",
+  with_files([("work/a", "4: 2 2\n6: 2 3\n"), ("work/STOP", "9: 3 3\n")], () => {
+    expect run_command("core work") == CommandResult { stdout: "4: 2^2\n" }
   })
 }
 
 test "core prints each useful relation once" with scenarios {
-  with_files(() => {
+  with_files(two_workers, () => {
     expect run_command("core work")
       == CommandResult { stdout: "6: 2 3\n10: 2 5\n15: 3 5\n24: 2^3 3\n" }
   })
 }
 
 test "a wrong line is reported, and neither it nor an unfinished one counts" with scenarios {
-  with_files(() => {
+  with_files(two_workers, () => {
     write_file("work/c", "# worker c\n23: 2 11\n22: 2 11")
     expect run_command("count work --excess 1") == CommandResult {
       stdout: "files=3 rejected=1 relations=6 core=4 primes=3 excess=1\n",
@@ -153,7 +168,7 @@ test "a wrong line is reported, and neither it nor an unfinished one counts" wit
 }
 
 test "a file that can't be read is trouble, and the rest are still counted" with scenarios {
-  with_files(() => {
+  with_files(two_workers, () => {
     main_host().edit_disk(disk => { disk.denied = ["work/b"] })
     stderr = "enough: not counting work/b: access is denied\n"
     stdout = "files=1 rejected=0 relations=4 core=0 primes=0 excess=0\n"
@@ -163,7 +178,7 @@ test "a file that can't be read is trouble, and the rest are still counted" with
 }
 
 test "a wrong command line is refused" with scenarios {
-  with_files(() => {
+  with_files(two_workers, () => {
     expect run_command("count nowhere")
       == CommandResult { exit_code: 2, stderr: "enough: nowhere: no such file or folder\n" }
     expect run_command("count work --excess 0").exit_code == 2
@@ -176,7 +191,7 @@ test "a wrong command line is refused" with scenarios {
 fn is_stopped() -> Bool { read_file("work/STOP") is not none }
 
 test "watch answers a change at once, without waiting to poll" with scenarios {
-  with_files(() => {
+  with_files(two_workers, () => {
     watch = start_command("watch work --excess 2 --poll 1h")
     expect consistently(5s, () => not is_stopped())
 
@@ -256,7 +271,7 @@ test "the stop file is on time whatever the readers do, and they catch up" (even
 }
 
 test "without inotify, watch polls" with scenarios {
-  with_files(() => {
+  with_files(two_workers, () => {
     main_host().edit_disk(disk => { disk.max_watches = 0 })
     watch = start_command("watch work --excess 2 --poll 5s")
     wait(2s)
@@ -267,7 +282,7 @@ test "without inotify, watch polls" with scenarios {
 }
 
 test "it polls every ten seconds by default" with scenarios {
-  with_files(() => {
+  with_files(two_workers, () => {
     main_host().edit_disk(disk => { disk.max_watches = 0 })
     watch = start_command("watch work --excess 2")
     wait(500ms)
@@ -278,7 +293,7 @@ test "it polls every ten seconds by default" with scenarios {
 }
 
 test "a busy worker gets one look a second" with scenarios {
-  with_files(() => {
+  with_files(two_workers, () => {
     watch = start_command("watch work")
     for count in 1..=45 {
       wait(100ms)
@@ -291,7 +306,7 @@ test "a busy worker gets one look a second" with scenarios {
 }
 
 test "a stop file that can't be written is reported once, and written later" with scenarios {
-  with_files(() => {
+  with_files(two_workers, () => {
     set_disk_fault(:full)
     watch = start_command("watch work --excess 1")
     expect consistently(30s, () => not is_stopped())
@@ -313,7 +328,7 @@ test "a stop file that can't be written is reported once, and written later" wit
 }
 
 test "a second watcher is refused, and count works beside the first" with scenarios {
-  with_files(() => {
+  with_files(two_workers, () => {
     watch = start_command("watch work --excess 1")
     expect becomes_true(2s, () => is_stopped())
     expect run_command("watch work --excess 9")
@@ -324,7 +339,7 @@ test "a second watcher is refused, and count works beside the first" with scenar
 }
 
 test "whatever fails, the next run stops the workers and their files are whole" with scenarios {
-  with_files(() => {
+  with_files(two_workers, () => {
     simulate(() => {
       interrupted = start_command("watch work --excess 1")
       wait(500ms)
@@ -343,7 +358,7 @@ test "whatever fails, the next run stops the workers and their files are whole" 
 }
 
 test "an edit that a quick look misses is found within ten minutes" with scenarios {
-  with_files(() => {
+  with_files(two_workers, () => {
     padding = "#\n".repeat(200)
     write_file("work/c", "30: 2 3 5\n{padding}")
     watch = start_command("watch work --excess 2{each("", " --poll 9m", " --poll 1h")}")
@@ -364,23 +379,16 @@ test "an edit that a quick look misses is found within ten minutes" with scenari
 }
 
 test "a file that's moved at any point of a look is counted in the end" with scenarios {
-  with_files(() => {
-    operation = each(1..=120)
-    (watch, moved) = sim.pause_at_file_operation(
-      operation,
-      1m,
-      () => {
-        started = start_command("watch work --excess 1")
-        wait(500ms)
-        started
-      },
+  with_files(two_workers, () => {
+    watch = at_each_file_operation(
+      120,
+      () => start_and_wait("watch work --excess 1"),
       _ => {
         write_file("work/0", second)
         remove_file("work/b")
       },
     )
 
-    if operation == 120 { expect moved is none }  // So no operation was left out.
     wait(3s)
     expect is_stopped() and watch.stderr() == ""
     expect watch.stdout().lines().last_where(line => line.starts_with("files"))
@@ -396,18 +404,11 @@ fn rename(from: Path, to: Path) {
 }
 
 test "count and core don't miss a file that's renamed while they read" with scenarios {
-  with_files(() => {
+  with_files(two_workers, () => {
     command = each("count work --excess 1", "core work")
     undisturbed = run_command(command)
-    operation = each(1..=100)
-    (disturbed, renamed) = sim.pause_at_file_operation(
-      operation,
-      1m,
-      () => run_command(command),
-      _ => rename("work/b", "work/b.done"),
-    )
-
-    if operation == 100 { expect renamed is none }  // So no operation was left out.
+    disturbed =
+      at_each_file_operation(100, () => run_command(command), _ => rename("work/b", "work/b.done"))
     expect disturbed == undisturbed
   })
 }
@@ -425,30 +426,23 @@ test "count and core find every file, wherever and whenever it's moved" (seed: u
   }
 }
 
-// Runs the command with `--poly`, and compares its exit code and standard output.
-fn run_job(poly: Str, files: [(Str, [u8])], command: Str, exit_code: Int, stdout: Str) {
-  scenarios.run(simulated_main, autostart: false, files: files, () => {
-    write_file("job.poly", poly)
-    ran = run_command("{command} --poly job.poly")
-    expect ran.exit_code == exit_code and ran.stdout == stdout
-  })
-}
-
 // The small job's lines for these have an excess of 1.
 const sieve_core = "0,1:3,3,3,3:5\n3,1:3,5,5:d,d\n-15,2:2,2,2,2,2,2,3:2,2,2,5,17,17\n"
   + "115,6:2,2,2,2,2,2,2,2:2,2,2,3,3,5,5,47,47\n"
 
 test "a pair counts once, however it's spelled or copied" with scenarios {
-  run_job(
-    jobs.small,
+  with_files(
     [
+      ("job.poly", jobs.small),
       ("work/a", "0,1:3,3,3,3:5\n3,1:3,5,5:d,d\n-13,2:2,2,2f:2,2,3b,3b\n-124,1:7,2f:13,93343\n"),
       ("work/b", "-15,2::\n115,6::\n"),
       ("work/old/a", "0,1:3:5\n3,1:5,3:D\n"),
     ],
-    "count work --excess 1",
-    0,
-    "files=3 rejected=0 relations=6 core=4 primes=3 excess=1\n",
+    () => {
+      ran = run_command("count work --excess 1 --poly job.poly")
+      expect ran.exit_code == 0
+        and ran.stdout == "files=3 rejected=0 relations=6 core=4 primes=3 excess=1\n"
+    },
   )
 }
 
@@ -456,7 +450,10 @@ test "core prints complete lines for the matrix step" with scenarios {
   lines = "# from the siever\n-124,1::93343\n0,1::\n3,1:5,3:D\n"
     + "-15,2:2,2,2,2,2,2,3:2,2,2,5,17,17  # a note\n115,6::\n0,1:3,3,3,3:5\n"
     + "-13,2:2,2,2f:2,2,3b,3b\n"
-  run_job(jobs.small, [("work/a", lines)], "core work", 0, sieve_core)
+  with_files([("job.poly", jobs.small), ("work/a", lines)], () => {
+    ran = run_command("core work --poly job.poly")
+    expect ran.exit_code == 0 and ran.stdout == sieve_core
+  })
 }
 
 test "ideals are counted, and not their primes" with scenarios {
@@ -464,25 +461,26 @@ test "ideals are counted, and not their primes" with scenarios {
     + "5,12:2,d,25:2,3,3,5,5,7\n41,62:2,2,5,d,13:2,2,7,7,7,7,17\n"
     + "43,78:2,2,2,13,29:2,2,2,2,3,3,3,3,7,17\n"
   stdout = "files=1 rejected=0 relations=6 core=6 primes=11 excess=-5\n"
-  run_job(jobs.small, [("work/a", lines)], "count work --excess 1", 1, stdout)
+  with_files([("job.poly", jobs.small), ("work/a", lines)], () => {
+    ran = run_command("count work --excess 1 --poly job.poly")
+    expect ran.exit_code == 1 and ran.stdout == stdout
+  })
 }
 
 test "a siever's wrong or unfinished line doesn't count" with scenarios {
   lines = "26,1:1d:67\n26,1:1d:199fd\n26,1:1d:67,3fb,b\n26,1:67,3fb:1d\n26,1:1d:0x67,0x3fb\n"
     + "26,1:1d\n52,2:2,1d:2,2,2,67,3fb\n1,0:2:2,3\n-26,-1:1d:67,3fb\n81,2::\n4: 2 2\n"
     + "26,1::3FB\n29,1:17:7,d,641"
-  run_on(
-    [("job.poly", jobs.small), ("work/a", lines)],
-    "count work --poly job.poly",
-    CommandResult {
+  with_files([("job.poly", jobs.small), ("work/a", lines)], () => {
+    expect run_command("count work --poly job.poly") == CommandResult {
       exit_code: 1,
       stdout: "files=1 rejected=11 relations=1 core=0 primes=0 excess=0\n",
       stderr: "enough: work/a, line 1: a prime above 1,000 isn't listed\n"
         + "enough: work/a, line 2: a factor isn't a prime below 2^63\n"
         + "enough: work/a, line 3: a listed prime doesn't divide its side's value\n"
         + "enough: work/a has more bad lines, which are only counted\n",
-    },
-  )
+    }
+  })
 }
 
 test "a job of 100 digits takes its own lines, and not another's" with scenarios {
@@ -492,19 +490,23 @@ test "a job of 100 digits takes its own lines, and not another's" with scenarios
   b = "26,1:1d:67,3fb\n-76179,230:224A1B5896D,29B53B:107F27,1863D,2D27BCB,31139F,9D0736B\n"
     + "3003,445:601c8155,6f7def7,9d9:37c1a989,55faecff133\n"
   stdout = "files=2 rejected=2 relations=3 core=0 primes=0 excess=0\n"
-  run_job(jobs.large, [("work/a", a), ("work/b", b)], "count work", 1, stdout)
+  with_files([("job.poly", jobs.large), ("work/a", a), ("work/b", b)], () => {
+    ran = run_command("count work --poly job.poly")
+    expect ran.exit_code == 1 and ran.stdout == stdout
+  })
 }
 
 test "without polynomials, a siever's line is rejected" with scenarios {
-  run_on([("work/a", "26,1:1d:67,3fb\n4: 2 2\n")], "count work --excess 1", CommandResult {
-    stdout: "files=1 rejected=1 relations=1 core=1 primes=0 excess=1\n",
-    stderr: "enough: work/a, line 1: expected VALUE: PRIME PRIME^POWER ...\n",
+  with_files([("work/a", "26,1:1d:67,3fb\n4: 2 2\n")], () => {
+    expect run_command("count work --excess 1") == CommandResult {
+      stdout: "files=1 rejected=1 relations=1 core=1 primes=0 excess=1\n",
+      stderr: "enough: work/a, line 1: expected VALUE: PRIME PRIME^POWER ...\n",
+    }
   })
 }
 
 test "watch follows the sievers, with the polynomials that it started with" with scenarios {
-  files: List<(Str, [u8])> = [("job.poly", jobs.small), ("work/a", "0,1::\n3,1::\n-15,2::\n")]
-  scenarios.run(simulated_main, autostart: false, files: files, () => {
+  with_files([("job.poly", jobs.small), ("work/a", "0,1::\n3,1::\n-15,2::\n")], () => {
     watch = start_command("watch work --poly job.poly --excess 1")
     expect consistently(5s, () => not is_stopped())
 
@@ -526,8 +528,7 @@ test "watch follows the sievers, with the polynomials that it started with" with
 }
 
 test "polynomials that are refused leave the stop file as it is" with scenarios {
-  files: List<(Str, [u8])> = [("job.poly", jobs.small), ("work/a", sieve_core)]
-  scenarios.run(simulated_main, autostart: false, files: files, () => {
+  with_files([("job.poly", jobs.small), ("work/a", sieve_core)], () => {
     watch = start_command("watch work --poly job.poly --excess 1")
     expect becomes_true(2s, () => is_stopped())
     watch.signal(:kill)
@@ -558,19 +559,16 @@ const mixed_counts = "files=2 rejected=1 relations=5 core=4 primes=3 excess=1\n"
 const mixed_complaint = "enough: work/b, line 3: the factors don't multiply to the value\n"
 const older = "49: 7 7\nan older file, which is longer than the core that takes its place\n"
 
-fn with_older_core(scene: fn()) {
-  scenarios.run(
-    simulated_main,
-    autostart: false,
-    files: [("work/a", mixed_a), ("work/b", mixed_b), ("out/core.txt", older)],
-    scene,
-  )
-}
+const beside_older_core: List<(Str, [u8])> = [
+  ("work/a", mixed_a),
+  ("work/b", mixed_b),
+  ("out/core.txt", older),
+]
 
 fn saved_core() -> Text? { read_file("out/core.txt") }
 
 test "count saves what core prints, in place of an older file" with scenarios {
-  with_older_core(() => {
+  with_files(beside_older_core, () => {
     expect run_command("count work --excess 1 --save out/core.txt")
       == CommandResult { stdout: mixed_counts, stderr: mixed_complaint }
     expect saved_core() == mixed_core and run_command("core work").stdout == mixed_core
@@ -580,7 +578,7 @@ test "count saves what core prints, in place of an older file" with scenarios {
 }
 
 test "count saves nothing if there isn't enough" with scenarios {
-  with_older_core(() => {
+  with_files(beside_older_core, () => {
     write_file("out/core.txt", "49: 7^2\n")
     expect run_command("count work --excess 2 --save out/core.txt")
       == CommandResult { exit_code: 1, stdout: mixed_counts, stderr: mixed_complaint }
@@ -593,48 +591,51 @@ const earlier_stop =
   "# enough relations to stop: files=1 rejected=0 relations=1 core=1 primes=0 excess=1\n"
 
 test "count goes by its own goal, whatever an earlier watcher left" with scenarios {
-  files: List<(Str, [u8])> = [
-    ("work/a", "4: 2 2\n9: 3 3\n25: 5 5\n"),
-    ("work/STOP", earlier_stop),
-    ("out/core.txt", "4: 2^2\n"),
-  ]
-  scenarios.run(simulated_main, autostart: false, files: files, () => {
-    (goal, exit_code, core) = each(
-      ("work --excess 3", 0, "4: 2^2\n9: 3^2\n25: 5^2\n"),
-      ("./work/../work/. --excess 4", 1, "4: 2^2\n"),
-    )
+  with_files(
+    [
+      ("work/a", "4: 2 2\n9: 3 3\n25: 5 5\n"),
+      ("work/STOP", earlier_stop),
+      ("out/core.txt", "4: 2^2\n"),
+    ],
+    () => {
+      (goal, exit_code, core) = each(
+        ("work --excess 3", 0, "4: 2^2\n9: 3^2\n25: 5^2\n"),
+        ("./work/../work/. --excess 4", 1, "4: 2^2\n"),
+      )
 
-    stdout = "files=1 rejected=0 relations=3 core=3 primes=0 excess=3\n"
-    expect run_command("count {goal} --save out/core.txt") == CommandResult { exit_code, stdout }
-    expect run_command("core out") == CommandResult { stdout: core }
-  })
-}
-
-test "one square is all that 101 values in a row lack" with scenarios {
-  common = List.filled_by(101, n => model.line_for(1000 + n)).join("")
-  run_on([("work/a", "4: 2 2\n{common}")], "count work --excess 29", CommandResult {
-    stdout: "files=1 rejected=0 relations=102 core=49 primes=20 excess=29\n",
-  })
-
-  run_on([("work/b", "# none\n{common}# end\n")], "count work --excess 29", CommandResult {
-    exit_code: 1,
-    stdout: "files=1 rejected=0 relations=101 core=48 primes=20 excess=28\n",
-  })
-}
-
-test "an earlier stop file doesn't let the core in among the workers' files" with scenarios {
-  run_on(
-    [("work/a", "4: 2 2\n"), ("work/STOP", earlier_stop)],
-    "watch work --excess 1 --save work/core.txt",
-    CommandResult {
-      exit_code: 2,
-      stderr: "enough: can't save work/core.txt: it would count as a worker's file in work\n",
+      stdout = "files=1 rejected=0 relations=3 core=3 primes=0 excess=3\n"
+      expect run_command("count {goal} --save out/core.txt") == CommandResult { exit_code, stdout }
+      expect run_command("core out") == CommandResult { stdout: core }
     },
   )
 }
 
+test "one square is all that 101 values in a row lack" with scenarios {
+  common = List.filled_by(101, n => model.line_for(1000 + n)).join("")
+  with_files([("work/a", "4: 2 2\n{common}")], () => {
+    expect run_command("count work --excess 29")
+      == CommandResult { stdout: "files=1 rejected=0 relations=102 core=49 primes=20 excess=29\n" }
+  })
+
+  with_files([("work/b", "# none\n{common}# end\n")], () => {
+    expect run_command("count work --excess 29") == CommandResult {
+      exit_code: 1,
+      stdout: "files=1 rejected=0 relations=101 core=48 primes=20 excess=28\n",
+    }
+  })
+}
+
+test "an earlier stop file doesn't let the core in among the workers' files" with scenarios {
+  with_files([("work/a", "4: 2 2\n"), ("work/STOP", earlier_stop)], () => {
+    expect run_command("watch work --excess 1 --save work/core.txt") == CommandResult {
+      exit_code: 2,
+      stderr: "enough: can't save work/core.txt: it would count as a worker's file in work\n",
+    }
+  })
+}
+
 test "count saves nothing if a file can't be read, even with enough in the rest" with scenarios {
-  with_older_core(() => {
+  with_files(beside_older_core, () => {
     write_file("work/c", "9: 3 3\n")
     main_host().edit_disk(disk => { disk.denied = ["work/c"] })
     counted = run_command("count work --excess 1 --save out/core.txt")
@@ -644,8 +645,7 @@ test "count saves nothing if a file can't be read, even with enough in the rest"
 
 test "count saves a siever's lines in full" with scenarios {
   lines = "115,6::\n-124,1::93343\n0,1::\n3,1:5,3:D  # a note\n-15,2::\n0,1:3:5\n"
-  files: List<(Str, [u8])> = [("job.poly", jobs.small), ("work/a", lines), ("out/.keep", "")]
-  scenarios.run(simulated_main, autostart: false, files: files, () => {
+  with_files([("job.poly", jobs.small), ("work/a", lines), ("out/", "")], () => {
     expect run_command("count work --poly job.poly --excess 1 --save out/core.txt")
       == CommandResult { stdout: "files=1 rejected=0 relations=5 core=4 primes=3 excess=1\n" }
 
@@ -657,7 +657,7 @@ test "count saves a siever's lines in full" with scenarios {
 }
 
 test "a mistyped name for the core is refused at the start" with scenarios {
-  with_older_core(() => {
+  with_files(beside_older_core, () => {
     write_file("results/.keep", "")
     (name, reason) = each(
       ("missing/core.txt", "no such file or folder"),
@@ -678,7 +678,7 @@ test "a mistyped name for the core is refused at the start" with scenarios {
 }
 
 test "the core isn't saved over a worker's file or the polynomials" with scenarios {
-  with_older_core(() => {
+  with_files(beside_older_core, () => {
     write_file("job.poly", jobs.small)
     write_file("work/a", sieve_core)
     (name, reason) = each(
@@ -693,7 +693,7 @@ test "the core isn't saved over a worker's file or the polynomials" with scenari
 }
 
 test "count prints its counts and keeps the older core if the disk is full" with scenarios {
-  with_older_core(() => {
+  with_files(beside_older_core, () => {
     set_disk_fault(:full)
     expect run_command("count work --excess 1 --save out/core.txt") == CommandResult {
       exit_code: 2,
@@ -707,25 +707,18 @@ test "count prints its counts and keeps the older core if the disk is full" with
 
 test "count saves the whole core or nothing, whatever fails" with scenarios {
   // With two files, a read that fails once would change which is seen first, and so the order.
-  files: List<(Str, [u8])> = [("work/a", mixed_a + mixed_b), ("out/core.txt", older)]
-  scenarios.run(simulated_main, autostart: false, files: files, () => {
+  with_files([("work/a", mixed_a + mixed_b), ("out/core.txt", older)], () => {
     scenarios.check_all_or_nothing("count work --excess 1 --save out/core.txt")
   })
 }
 
 const saving_watch = "watch work --excess 1 --save out/core.txt"
 
-fn with_empty_folders(scene: fn()) {
-  files: List<(Str, [u8])> = [("work/.keep", ""), ("out/.keep", "")]
-  scenarios.run(simulated_main, autostart: false, files: files, () => {
-    remove_file("out/.keep")
-    scene()
-  })
-}
+const empty_folders: List<(Str, [u8])> = [("work/", ""), ("out/", "")]
 
 test "watch saves the core each time that it writes the stop file, and not while it stands"
     with scenarios {
-  with_empty_folders(() => {
+  with_files(empty_folders, () => {
     watch = start_command(saving_watch)
     write_file("work/a", "6: 3 2\n10: 2 5\n77: 7 11\n15: 3 5\n")
     expect consistently(5s, () => not is_stopped() and saved_core() is none)
@@ -750,7 +743,7 @@ test "watch saves the core each time that it writes the stop file, and not while
 }
 
 test "watch saves a siever's lines in full" with scenarios {
-  with_empty_folders(() => {
+  with_files(empty_folders, () => {
     write_file("job.poly", jobs.small)
     write_file("work/a", "0,1::\n-124,1::93343\n3,1::\n-15,2::\n115,6::\n")
     watch = start_command("{saving_watch} --poly job.poly")
@@ -760,7 +753,7 @@ test "watch saves a siever's lines in full" with scenarios {
 }
 
 test "a watcher that finds somebody else's stop file saves nothing while it stands" with scenarios {
-  with_older_core(() => {
+  with_files(beside_older_core, () => {
     write_file("work/STOP", "stop, please\n")
     watch = start_command(saving_watch)
     expect consistently(15s, () => saved_core() == older)
@@ -772,7 +765,7 @@ test "a watcher that finds somebody else's stop file saves nothing while it stan
 }
 
 test "a watcher that starts beside an earlier stop file saves the core once" with scenarios {
-  with_empty_folders(() => {
+  with_files(empty_folders, () => {
     write_file("work/a", "4: 2 2\n")
     earlier = start_command(each(saving_watch, "watch work --excess 1"))
     expect becomes_true(2s, () => is_stopped())
@@ -793,7 +786,7 @@ test "a watcher that starts beside an earlier stop file saves the core once" wit
 
 test "a save that fails beside an earlier stop file is reported, and waits for the next"
     with scenarios {
-  with_older_core(() => {
+  with_files(beside_older_core, () => {
     write_file("work/STOP", "# enough relations to stop: earlier\n")
     main_host().edit_disk(disk => {
       if each(false, true) { disk.failing_syncs = 1 } else { disk.free_bytes = 0 }
@@ -813,7 +806,7 @@ test "a save that fails beside an earlier stop file is reported, and waits for t
 }
 
 test "a save that fails doesn't hold up the stop file, and waits for the next" with scenarios {
-  with_empty_folders(() => {
+  with_files(empty_folders, () => {
     watch = start_command(saving_watch)
     expect becomes_true(2s, () => watch.stdout().starts_with("files=0"))
 
@@ -836,7 +829,7 @@ test "a save that fails doesn't hold up the stop file, and waits for the next" w
 }
 
 test "a disk that's too full for the core and the stop file is reported once" with scenarios {
-  with_older_core(() => {
+  with_files(beside_older_core, () => {
     set_disk_fault(:full)
     watch = start_command(saving_watch)
     expect consistently(30s, () => not is_stopped() and saved_core() == older)
@@ -850,7 +843,7 @@ test "a disk that's too full for the core and the stop file is reported once" wi
 
 test "after one failed sync of the folder, the next look saves and stops the workers"
     with scenarios {
-  with_empty_folders(() => {
+  with_files(empty_folders, () => {
     write_file("work/a", "4: 2 2\n")
     main_host().edit_disk(disk => { disk.failing_syncs = 1 })
     watch = start_command("{saving_watch} --poll 1s")
@@ -863,22 +856,15 @@ test "after one failed sync of the folder, the next look saves and stops the wor
 test "whichever syncs fail, the same watcher saves and stops the workers once the disk works"
     with scenarios {
   set_time_limit(120s)
-  files: List<(Str, [u8])> = [("work/node/a", "4: 2 2\n"), ("out/core.txt", older)]
-  scenarios.run(simulated_main, autostart: false, files: files, () => {
-    operation = each(1..=200)
+  with_files([("work/node/a", "4: 2 2\n"), ("out/core.txt", older)], () => {
     failures = each(1, 3)
-    (watch, failed) = sim.pause_at_file_operation(
-      operation,
-      1m,
-      () => {
-        started = start_command("{saving_watch} --poll 1s")
-        wait(500ms)
-        started
+    watch = at_each_file_operation(
+      200,
+      () => start_and_wait("{saving_watch} --poll 1s"),
+      _ => {
+        main_host().edit_disk(disk => { disk.failing_syncs = failures })
       },
-      _ => main_host().edit_disk(disk => { disk.failing_syncs = failures }),
     )
-
-    if operation == 200 { expect failed is none }  // So no operation was left out.
 
     // There's a look each second, and each gets past at least one failure.
     wait(1s * failures)
@@ -892,20 +878,9 @@ test "whichever syncs fail, the same watcher saves and stops the workers once th
 
 test "whenever the watcher is killed, the core is whole, and comes before the stop file"
     with scenarios {
-  with_older_core(() => {
-    operation = each(1..=200)
-    (watch, killed) = sim.pause_at_file_operation(
-      operation,
-      1m,
-      () => {
-        started = start_command(saving_watch)
-        wait(500ms)
-        started
-      },
-      caller => sim.kill(caller),
-    )
-
-    if operation == 200 { expect killed is none }  // So no operation was left out.
+  with_files(beside_older_core, () => {
+    watch =
+      at_each_file_operation(200, () => start_and_wait(saving_watch), caller => sim.kill(caller))
     watch.signal(:kill)
     expect saved_core() == mixed_core or saved_core() == older and not is_stopped()
 
@@ -916,7 +891,7 @@ test "whenever the watcher is killed, the core is whole, and comes before the st
 }
 
 test "a file that's withdrawn during a slow save doesn't stop the workers" with scenarios {
-  with_older_core(() => {
+  with_files(beside_older_core, () => {
     set_disk_fault(:slow(5s))
     watch = start_command(saving_watch)
     expect becomes_true(1m, () => saved_core() == mixed_core)
@@ -928,7 +903,7 @@ test "a file that's withdrawn during a slow save doesn't stop the workers" with 
 }
 
 test "lines that arrive during a slow save don't hold up the stop file" with scenarios {
-  with_older_core(() => {
+  with_files(beside_older_core, () => {
     set_disk_fault(:slow(5s))
     watch = start_command(saving_watch)
     expect becomes_true(1m, () => saved_core() == mixed_core)
@@ -941,7 +916,7 @@ test "lines that arrive during a slow save don't hold up the stop file" with sce
 }
 
 test "two runs can save to one file at the same time" with scenarios {
-  with_older_core(() => {
+  with_files(beside_older_core, () => {
     write_file("other/a", "9: 3 3\n")
     scenarios.check_concurrent(
       "count work --excess 1 --save out/core.txt",
