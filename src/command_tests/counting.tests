@@ -60,6 +60,19 @@ test "core prints each useful relation once" with scenarios {
   })
 }
 
+test "core prints one spelling of each, whatever the signs, zeros and spaces" with scenarios {
+  lines = "-6: 3 2\n+010: 5 02\n-15: 3 5\n1:\n0:\n-7: 7\n 36 :\t2^2 3 3 \r\n10: 2 5\n"
+  with_files([("work/a", lines)], () => {
+    printed = run_command("core work")
+    expect printed.exit_code == 0
+    expect printed.stdout == "-6: 2 3\n10: 2 5\n-15: 3 5\n1:\n36: 2^2 3^2\n"
+
+    counted = run_command("count work --excess 1")
+    expect counted.exit_code == 0
+    expect counted.stdout == "files=1 rejected=1 relations=6 core=5 primes=4 excess=1\n"
+  })
+}
+
 test "a file with a bad line still counts" with scenarios {
   with_files([("work/a", "4: 2 2\n12: 2 2 5\n")], () => {
     expect run_command("count work --excess 1") == CommandResult {
@@ -76,6 +89,15 @@ test "a wrong line is reported, and neither it nor an unfinished one counts" wit
       stdout: "files=3 rejected=1 relations=6 core=4 primes=3 excess=1\n",
       stderr: "enough: work/c, line 2: the factors don't multiply to the value\n",
     }
+  })
+}
+
+test "bad lines are counted, but not blank lines, notes or an unfinished line" with scenarios {
+  bad = "14: 14\n14: 2\n14 2 7\n-14: -1 2 7\n14: 2 7 3^0\n"
+  with_files([("work/a", "6: 2 3\n15: 3 5\n35: 5 7\n{bad}\n# a note\n14: 2 7")], () => {
+    counted = run_command("count work --excess 1")
+    expect counted.stdout == "files=1 rejected=5 relations=3 core=0 primes=0 excess=0\n"
+    expect counted.exit_code == 1 and counted.stderr.contains("counted")
   })
 }
 
@@ -98,6 +120,21 @@ test "a file in a subfolder counts" with scenarios {
   stdout = "files=2 rejected=0 relations=2 core=2 primes=0 excess=2\n"
   with_files([("work/done/a", "4: 2 2\n"), ("work/b", "9: 3 3\n")], () => {
     expect run_command("count work --excess 2") == CommandResult { stdout }
+  })
+}
+
+test "a copy and hidden files add nothing, and a subfolder's STOP is read" with scenarios {
+  files: List<(Str, [u8])> = [
+    ("work/a", "6: 2 3\n10: 2 5\n"),
+    ("work/copy", "6: 2 3\n10: 2 5\n"),
+    ("work/node/STOP", "15: 3 5\n"),
+    ("work/.b", "30: 2 3 5\n"),
+    ("work/.old/c", "4: 2 2\n"),
+  ]
+
+  with_files(files, () => {
+    stdout = "files=3 rejected=0 relations=3 core=3 primes=3 excess=0\n"
+    expect run_command("count work --excess 1") == CommandResult { exit_code: 1, stdout }
   })
 }
 

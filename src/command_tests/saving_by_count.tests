@@ -31,6 +31,15 @@ test "count saves a siever's lines in full" with scenarios {
   })
 }
 
+test "a core that's saved under a hidden name in the folder isn't counted" with scenarios {
+  with_files([("work/a", "6: 3 2\n24: 2 2 2 3\n22: 2 11\n9: 3 3\n")], () => {
+    stdout = "files=1 rejected=0 relations=4 core=3 primes=2 excess=1\n"
+    expect run_command("count work --excess 1 --save work/.core") == CommandResult { stdout }
+    expect read_file("work/.core") == "6: 2 3\n24: 2^3 3\n9: 3^2\n"
+    expect run_command("count work --excess 2") == CommandResult { exit_code: 1, stdout }
+  })
+}
+
 test "count saves nothing if there isn't enough" with scenarios {
   with_files(beside_older_core, () => {
     write_file("out/core.txt", "49: 7^2\n")
@@ -136,6 +145,16 @@ test "the core isn't saved over a worker's file or the polynomials" with scenari
     expect run_command("{each("count", "watch")} work --poly job.poly --excess 1 --save {name}")
       == CommandResult { exit_code: 2, stderr: "enough: can't save {name}: {reason}\n" }
     expect read_file("work/a") == sieve_core and read_file("job.poly") == jobs.small
+  })
+}
+
+test "count doesn't save over the polynomials, though it has enough" with scenarios {
+  poly = "n: 397219\nY0: -81\nY1: 2\nc0: -5\nc1: 7\nc2: -1\nc3: 6\n"
+  with_files([("job.poly", poly), ("work/a", "0,1::\n3,1::\n-15,2::\n115,6::\n")], () => {
+    stderr = "enough: can't save ./job.poly: it has the polynomials\n"
+    expect run_command("count work --poly job.poly --excess 1 --save ./job.poly")
+      == CommandResult { exit_code: 2, stderr }
+    expect read_file("job.poly") == poly
   })
 }
 

@@ -32,6 +32,15 @@ test "core prints complete lines for the matrix step" with scenarios {
   })
 }
 
+test "signs, zeros, spaces and unknown keys change neither a job nor a pair" with scenarios {
+  poly = "Y1:+2\r\n  c3 : 006  # c3: 1\r\nc9: 1\r\nC2: 5\r\nc2: -1\r\nc1: 7\r\nc0: -5\r\nc4: 0\r\n"
+    + "Y0: -81\r\nn: 397219\r\n"
+  lines = "+0,+01::\n 03,1:05:0D \r\n-15,2::\n115,6::\n3,1::\n"
+  with_files([("job.poly", poly), ("work/a", lines)], () => {
+    expect run_command("core work --poly job.poly") == CommandResult { stdout: sieve_core }
+  })
+}
+
 test "ideals are counted, and not their primes" with scenarios {
   lines = "-1,2:2,2,29:2,2,13\n-1,3:5,7,7:3,3,17\n109,10:2,2,2,2,25:2,2,2,13,17,2f,2f\n"
     + "5,12:2,d,25:2,3,3,5,5,7\n41,62:2,2,5,d,13:2,2,7,7,7,7,17\n"
