@@ -13,6 +13,8 @@ from contextlib import contextmanager, suppress
 from itertools import product
 from pathlib import Path
 
+from helpers import wait_for
+
 STOP = Path("work/STOP")
 WATCH = '"$PROGRAM" watch work --excess 1 --poll 1h'
 COMPLAINT = "enough: work/a, line 1: the factors don't multiply to the value"
@@ -20,13 +22,6 @@ COUNTS = "files=1 rejected=1 relations=1 core=1 primes=0 excess=1"
 WROTE = "enough: wrote STOP"
 NO_COUNTS = "files=0 rejected=0 relations=0 core=0 primes=0 excess=0"
 REMOVED = "no longer enough: removed STOP"
-
-
-def wait_for(condition):
-    deadline = time.monotonic() + 30
-    while not condition():
-        assert time.monotonic() < deadline, "still not true"
-        time.sleep(0.02)
 
 
 class Shell:

@@ -1,17 +1,7 @@
 #!/bin/sh
 # Tests `watch --save` with a system call that strace makes fail. It runs in an empty folder.
 set -eu
-
-# wait_for TEST...: waits up to thirty seconds for the test to pass.
-wait_for() {
-  for _ in $(seq 300); do
-    if "$@"; then return; fi
-    sleep 0.1
-  done
-  echo "still not true: $*"
-  cat log err
-  exit 1
-}
+. "$(dirname "$0")/helpers.sh"
 
 # watch_with_fault FAULT: has one system call fail, and waits for STOP.
 watch_with_fault() {

@@ -13,6 +13,8 @@ import time
 from contextlib import contextmanager
 from pathlib import Path
 
+from helpers import wait_for
+
 PROGRAM = os.environ["PROGRAM"]
 STOP = Path("work/STOP")
 BAD_AND_GOOD = "12: 2 2 5\n4: 2 2\n"
@@ -21,13 +23,6 @@ COUNTS = "files=1 rejected=0 relations=1 core=1 primes=0 excess=1"
 WROTE = "enough: wrote STOP"
 LINK_WARNING = "enough: STOP is a link, which workers may not see and the watcher won't replace"
 DROPPED = "enough: some messages were dropped, as they weren't being read"
-
-
-def wait_for(condition):
-    deadline = time.monotonic() + 30
-    while not condition():
-        assert time.monotonic() < deadline, "still not true"
-        time.sleep(0.02)
 
 
 class Stream:

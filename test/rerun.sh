@@ -1,19 +1,9 @@
 #!/bin/sh
 # Runs README.md's script for --save again and again. It begins in an empty folder.
 set -eu
+. "$(dirname "$0")/helpers.sh"
 
 readme=$(dirname "$0")/../README.md
-
-# wait_for TEST...: waits up to thirty seconds for the test to pass.
-wait_for() {
-  for _ in $(seq 300); do
-    if "$@"; then return; fi
-    sleep 0.1
-  done
-  echo "still not true: $*"
-  cat log err
-  exit 1
-}
 
 # start_script EXCESS: at its time limit, or if it's killed, `timeout` ends the watcher too.
 start_script() {

@@ -1,17 +1,7 @@
 #!/bin/sh
 # Tests --save with real folders, links and limits on access. It runs in an empty folder.
 set -eu
-
-# wait_for TEST...: waits up to thirty seconds for the test to pass.
-wait_for() {
-  for _ in $(seq 300); do
-    if "$@"; then return; fi
-    sleep 0.1
-  done
-  echo "still not true: $*"
-  cat log err
-  exit 1
-}
+. "$(dirname "$0")/helpers.sh"
 
 # is_trouble COMMAND...: runs it with its output in log and err, and expects the exit code 2.
 is_trouble() {

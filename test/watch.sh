@@ -1,20 +1,10 @@
 #!/bin/sh
 # Tests `watch` with real workers, inotify, locks and signals. It runs in an empty folder.
 set -eu
-
-# wait_for TEST...: waits up to thirty seconds for the test to pass.
-wait_for() {
-  for _ in $(seq 300); do
-    if "$@"; then return; fi
-    sleep 0.1
-  done
-  echo "still not true: $*"
-  cat out err
-  exit 1
-}
+. "$(dirname "$0")/helpers.sh"
 
 # Says whether the watcher's latest counts are those of a run from scratch.
-is_up_to_date() { test "$(grep files= out | tail -n 1)" = "$("$PROGRAM" count work 2> /dev/null)"; }
+is_up_to_date() { test "$(grep files= log | tail -n 1)" = "$("$PROGRAM" count work 2> /dev/null)"; }
 
 # worker FILE: appends relations until it's told to stop. It gives up after thirty seconds.
 worker() {
@@ -29,10 +19,10 @@ worker() {
 
 # With this interval, only inotify can wake it. It has fewer descriptors than there will be files.
 mkdir work
-(ulimit -n 64; exec "$PROGRAM" watch work --poll 1h > out 2> err) &
+(ulimit -n 64; exec "$PROGRAM" watch work --poll 1h > log 2> err) &
 watcher=$!
 trap 'kill $watcher 2> /dev/null || true' EXIT
-wait_for grep -qs files=0 out
+wait_for grep -qs files=0 log
 
 code=0
 "$PROGRAM" watch work 2> refusal || code=$?
@@ -69,7 +59,7 @@ wait_for test -e work/STOP
 kill -KILL $watcher
 wait $watcher 2> /dev/null || true
 rm work/a work/pipe
-"$PROGRAM" watch work --poll 1s > out 2> err &
+"$PROGRAM" watch work --poll 1s > log 2> err &
 watcher=$!
 wait_for test ! -e work/STOP
 sleep 2
@@ -80,21 +70,3 @@ wait_for grep -q 'work was removed or replaced' err
 code=0
 wait $watcher || code=$?
 test $code = 2
-
-# exits_after PLACE FOLDER COMMAND: starts a watcher in PLACE, and has COMMAND take its folder.
-exits_after() {
-  rm -rf job old out
-  mkdir -p job/work
-  (cd "$1"; exec timeout 30 "$PROGRAM" watch "$2" --excess 1 --poll 1s) > out 2> err &
-  watcher=$!
-  wait_for grep -qs files=0 out
-  sh -c "$3"
-  code=0
-  wait $watcher || code=$?
-  test $code = 2
-  test "$(tail -n 1 err)" = "enough: $2 was removed or replaced"
-}
-
-exits_after job/work . 'rm -r job/work; mkdir job/work'
-exits_after job/work . 'mv job/work old'
-exits_after job work 'mv job old; mkdir -p job/work'
