@@ -1,9 +1,9 @@
 // The loop that keeps a watcher running. Each save is atomic, so a signal may just end it.
 import file_watch { TreeWatch }
 import io
-import system
 import tasks
 import unix
+import ./complaints
 import ./core_file { CoreFile }
 import ./follower { Audit }
 import ./polynomials { Polynomials }
@@ -45,7 +45,7 @@ pub fn run(
     // If a full disk ended the watcher, the workers would never be told to stop.
     failure = try_update(edit watcher, home, audit)
     if failure is some(cause) and failure != last_failure {
-      Log.line("enough: will try again: {system.unquoted_line(cause.unquoted())}")
+      complaints.log(cause.unquoted(), lead: "will try again: ")
     }
 
     last_failure = failure
@@ -124,5 +124,5 @@ fn wait_for_change(edit changes: TreeWatch?, limit: Duration) {
 }
 
 fn log_polling(failure: io.Error) {
-  Log.line("enough: only polling, as inotify failed: {system.unquoted_line(failure.unquoted())}")
+  complaints.log(failure.unquoted(), lead: "only polling, as inotify failed: ")
 }

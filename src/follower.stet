@@ -3,6 +3,7 @@
 import file_details
 import io
 import system { FileTime }
+import ./complaints
 import ./links { Links }
 import ./polynomials { Polynomials }
 import ./pool { Counts, FileId, Pool }
@@ -128,9 +129,7 @@ pub fn Follower.catch_up(edit self, folder: io.Folder, audit: Audit) -> Status {
   }
 
   @withdraw_all_but(found)
-  for problem in problems.difference(@problems) {
-    Log.line("enough: not counting {system.unquoted_line(problem)}")
-  }
+  for problem in problems.difference(@problems) { complaints.log(problem, lead: "not counting ") }
 
   @problems = problems
   @status()

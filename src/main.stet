@@ -1,8 +1,8 @@
 import cli
 import io
-import system
+import ./complaints
 import ./core_file { CannotSave, CoreFile }
-import ./daemon
+import ./daemon { CannotWatch }
 import ./follower { Follower }
 import ./output { Logger, Outlets, Output }
 import ./polynomials { Polynomials }
@@ -117,22 +117,12 @@ claim never uses files except [
 fn watch(path: Path, options: Watching) -> u8
     uses files, tasks, Clock, Random, Timer, Log.implement, Streams {
   with Output = Outlets.new(), Log = Logger {} {
-    output.deliver_during(() => {
-      {
-        job = load_job(options.poly)
-        core_file = choose_core_file(options.save, path, options.poly)
-        daemon.run(path, options.excess, options.poll, job, core_file)
-      } catch e {
-        return report_trouble(match e {
-          io.Error(failure) => failure.unquoted()
-          daemon.CannotWatch(reason) => reason.message
-          BadPolynomials(reason) => reason.message
-          CannotSave(reason) => reason.message
-        })
-      }
-
+    output.deliver_during(() => exit_code_of(() => {
+      job = load_job(options.poly)
+      core_file = choose_core_file(options.save, path, options.poly)
+      daemon.run(path, options.excess, options.poll, job, core_file)
       0
-    })
+    }))
   }
 }
 
@@ -249,19 +239,27 @@ fn run(command: Command) -> u8 {
   }
 }
 
-fn report_trouble(message: Str) -> u8 {
-  io.report(trouble, "enough: {system.unquoted_line(message)}")
-}
-
-fn run_command_line() -> u8 {
-  command = cli.read<Command>("enough") catch e { return cli.report(e) }
-  run(command) catch failure {
+// Reports a failure of `work`. `watch` calls this itself, so that its last words don't wait for a
+// reader either.
+fn exit_code_of(work: fn() -> u8 fails io.Error | BadPolynomials | CannotSave | CannotWatch) -> u8 {
+  work() catch failure {
     report_trouble(match failure {
       io.Error(cause) => cause.unquoted()
       BadPolynomials(reason) => reason.message
       CannotSave(reason) => reason.message
+      CannotWatch(reason) => reason.message
     })
   }
+}
+
+fn report_trouble(reason: Str) -> u8 {
+  complaints.log(reason)
+  trouble
+}
+
+fn run_command_line() -> u8 {
+  command = cli.read<Command>("enough") catch e { return cli.report(e) }
+  exit_code_of(() => run(command))
 }
 
 fn main() -> u8 {

@@ -1,6 +1,6 @@
 // The watcher's saves of the core. Each comes just before it writes the stop file, unless one is
 // owed.
-import system
+import ./complaints
 import ./core_file { CannotSave, CoreFile }
 import ./follower { Follower }
 
@@ -28,7 +28,7 @@ pub fn Saver.save(edit self, edit follower: Follower) {
   was_owed = replace(edit @owed, :nothing)
   @file.save(edit follower) catch failure {
     if failure.may_be_sync and was_owed is not :first_save { @owed = :another_try }
-    if @reported != failure { Log.line("enough: {system.unquoted_line(failure.message)}") }
+    if @reported != failure { complaints.log(failure.message) }
     @reported = failure
   }
 }
