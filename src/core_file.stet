@@ -30,10 +30,8 @@ pub fn CoreFile.save(self, edit follower: Follower) {
   claim if succeeds { io.save_with returned _ }
 
   // The lines are the whole core, in order.
-  claim if succeeds { add_line.calls.size == (old follower).useful_texts().size }
-  claim before add_line(text, _) {
-    (old follower).useful_texts().get(add_line.calls.size) == text
-  }
+  claim if succeeds { add_line.calls.size == (old follower).core_texts().size }
+  claim before add_line(text, _) { (old follower).core_texts().get(add_line.calls.size) == text }
 
   @check_place()  // A link may have changed since the start.
   var has_every_line = false

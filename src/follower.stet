@@ -97,7 +97,7 @@ spec fn has_kept_relations(id: FileId, before: Pool, after: Pool) -> Bool {
 }
 
 pub spec fn Follower.has_counts(self, counts: Counts) -> Bool { @pool.has_counts(counts) }
-pub spec fn Follower.useful_texts(self) -> [Text] { @pool.useful_texts() }
+pub spec fn Follower.core_texts(self) -> [Text] { @pool.core_texts() }
 
 pub fn Follower.new(take job: Polynomials? = none) -> Follower {
   Follower { job, pool: Pool.new() }

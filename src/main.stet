@@ -170,18 +170,19 @@ fn print_core(path: Path, options: Listing) -> u8 {
   claim if succeeds {
     Follower.survey.calls.size == 1
       and any Follower.survey(follower, _) returned _ {
-        io.printed() == follower.useful_texts().flat_map(text => "{text}\n".bytes)
+        io.printed() == follower.core_texts().flat_map(text => "{text}\n".bytes)
       }
   }
 
   var follower = Follower.new(load_job(options.poly))
   _ = follower.survey(io.Folder.open_to_read(path))
-  print_useful(edit follower)
+  print_core_lines(edit follower)
   if follower.problems.is_empty() { 0 } else { trouble }
 }
 
-fn print_useful(edit follower: Follower) {
-  claim io.printed() == (old follower).useful_texts().flat_map(text => "{text}\n".bytes)
+// This is apart from `print_core` for the sake of its claim, without which that one's isn't proved.
+fn print_core_lines(edit follower: Follower) {
+  claim io.printed() == (old follower).core_texts().flat_map(text => "{text}\n".bytes)
 
   follower.each_in_core(text => Console.print(text))
 }

@@ -9,7 +9,7 @@ import ./relations { Relation, has_odd_power }
 pub data FileId { device: Int, inode: Int }
 
 pub data Counts {
-  relations: Int,  // distinct ones, useful or not
+  relations: Int,  // distinct ones, in the core or not
   core_relations: Int,
   core_primes: Int,  // counted as ideals
 }
@@ -86,21 +86,21 @@ spec fn Pool.held(self) -> [Bool] {
 }
 
 // Says of each relation whether pruning all that the files have, from scratch, would leave it.
-spec fn Pool.useful(self) -> [Bool] { from_scratch(@texts.keys(), @held()) }
+spec fn Pool.in_core(self) -> [Bool] { from_scratch(@texts.keys(), @held()) }
 
-pub spec fn Pool.useful_texts(self) -> [Text] {
+pub spec fn Pool.core_texts(self) -> [Text] {
   range_list(0, @texts.size)
-    .filter(row => @useful().get(row) == true)
+    .filter(row => @in_core().get(row) == true)
     .map(row => @texts.keys()[row])
 }
 
 spec fn Pool.is_core_ideal(self, ideal: Ideal) -> Bool {
-  any row, text in @texts.keys() { @useful().get(row) == true and has_odd_power(text, ideal) }
+  any row, text in @texts.keys() { @in_core().get(row) == true and has_odd_power(text, ideal) }
 }
 
 pub spec fn Pool.has_counts(self, counts: Counts) -> Bool {
   counts.relations == @held().count(is_held => is_held)
-    and counts.core_relations == @useful().count(is_useful => is_useful)
+    and counts.core_relations == @in_core().count(is_in_core => is_in_core)
     and counts.core_primes == @ideals.keys().count(ideal => @is_core_ideal(ideal))
 }
 
@@ -160,13 +160,13 @@ pub fn Pool.withdraw(edit self, file: FileId) {
 // Pruning waits until its result is asked for, so that many changes share one pass.
 pub fn Pool.counts(edit self) -> Counts {
   claim result.relations == range_list(0, @texts.size).count(row => holders_of(@rows_in, row) > 0)
-  claim result.core_relations == @matrix.useful_rows().count(is_useful => is_useful)
+  claim result.core_relations == @matrix.core_rows().count(is_in_core => is_in_core)
   claim result.core_primes == @matrix.used_columns
   claim @has_counts(result)
   claim identical(self, Pool { ..old self, matrix: @matrix })
 
   @matrix.settle()
-  proof useful_rows_are_useful(self)
+  proof the_cores_agree(self)
   proof ideals_are_counted(self)
   Counts {
     relations: @held_rows,
@@ -179,9 +179,9 @@ pub fn Pool.counts(edit self) -> Counts {
 pub fn Pool.each_in_core<E>(edit self, handle: fn(Str) fails E) {
   spec before = self
   @matrix.settle()
-  proof useful_rows_are_useful(self)
+  proof the_cores_agree(self)
   core = @kept_texts()
-  prove core == before.useful_texts()
+  prove core == before.core_texts()
   for text in core { handle(text) }
 }
 

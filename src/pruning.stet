@@ -91,12 +91,12 @@ pub spec fn Matrix.pruned(self, left: [Bool]) -> [Bool] {
 }
 
 // Says of each row whether pruning the present ones from scratch would leave it.
-pub spec fn Matrix.useful_rows(self) -> [Bool] {
+pub spec fn Matrix.core_rows(self) -> [Bool] {
   from_scratch(@rows, @rows.map(row => row.standing is not :absent))
 }
 
 pub spec fn Matrix.is_core_column(self, column: Int) -> Bool {
-  any row, is_useful in @useful_rows() { is_useful and @has(row, column) }
+  any row, is_in_core in @core_rows() { is_in_core and @has(row, column) }
 }
 
 pub spec fn Matrix.fits_in(self, width: Int) -> Bool {
@@ -178,8 +178,8 @@ pub fn Matrix.remove(edit self, row: Size) {
 // Brings the core up to date, after any number of insertions and removals.
 pub fn Matrix.settle(edit self) {
   claim has_same_rows(@rows, old @rows)
-  claim @rows.map(row => row.standing is :kept) == @useful_rows()
-  claim @kept_rows == @useful_rows().count(is_useful => is_useful)
+  claim @rows.map(row => row.standing is :kept) == @core_rows()
+  claim @kept_rows == @core_rows().count(is_in_core => is_in_core)
   claim @used_columns == range_list(0, @columns.size).count(c => {
     any row in @rows { is_kept_in(row, c) }
   })
@@ -201,7 +201,7 @@ pub fn Matrix.settle(edit self) {
       }
     }
   } by {
-    if is_self_supporting(@rows, chosen) { nothing_useful_is_pruned(self, chosen) }
+    if is_self_supporting(@rows, chosen) { no_supported_row_is_pruned(self, chosen) }
   }
 
   claim is_self_supporting(@rows, @rows.map(row => row.standing is :kept))

@@ -53,7 +53,7 @@ test "one square is all that 101 values in a row lack" with scenarios {
   })
 }
 
-test "core prints each useful relation once" with scenarios {
+test "core prints each relation of the core once" with scenarios {
   with_files(two_workers, () => {
     expect run_command("core work")
       == CommandResult { stdout: "6: 2 3\n10: 2 5\n15: 3 5\n24: 2^3 3\n" }

@@ -33,8 +33,8 @@ proof fn the_same_are_pruned(pool: Pool, left: [Bool]) {
   }
 }
 
-proof fn useful_rows_are_useful(pool: Pool) {
-  claim pool.matrix.useful_rows() == pool.useful()
+proof fn the_cores_agree(pool: Pool) {
+  claim pool.matrix.core_rows() == pool.in_core()
 
   the_same_are_pruned(pool, pool.held())
 }
@@ -44,5 +44,5 @@ proof fn ideals_are_counted(pool: Pool) {
   claim range_list(0, pool.ideals.size).count(c => pool.matrix.is_core_column(c))
     == pool.ideals.keys().count(ideal => pool.is_core_ideal(ideal))
 
-  useful_rows_are_useful(pool)
+  the_cores_agree(pool)
 }

@@ -180,7 +180,7 @@ proof fn none_pruned_before(matrix: Matrix, chosen: [Bool], limit: Int) {
   decreases limit
 }
 
-proof fn nothing_useful_is_pruned(matrix: Matrix, chosen: [Bool]) {
+proof fn no_supported_row_is_pruned(matrix: Matrix, chosen: [Bool]) {
   require matrix.entered.is_empty(), is_self_supporting(matrix.rows, chosen)
   claim every r in 0..matrix.rows.size {
     if chosen[r] { matrix.rows[r].standing is :kept }
@@ -210,12 +210,12 @@ proof fn scratch_is_largest(rows: [Row], left: [Bool], chosen: [Bool]) {
 
 proof fn kept_rows_are_the_core(matrix: Matrix) {
   require matrix.entered.is_empty(), matrix.lonely.is_empty()
-  claim matrix.rows.map(row => row.standing is :kept) == matrix.useful_rows()
+  claim matrix.rows.map(row => row.standing is :kept) == matrix.core_rows()
 
   kept_rows_support_themselves(matrix)
   present = matrix.rows.map(row => row.standing is not :absent)
   scratch_is_largest(matrix.rows, present, matrix.rows.map(row => row.standing is :kept))
-  nothing_useful_is_pruned(matrix, matrix.useful_rows())
+  no_supported_row_is_pruned(matrix, matrix.core_rows())
 }
 
 proof fn used_columns_are_counted(matrix: Matrix) {
@@ -243,7 +243,7 @@ proof fn unused_columns_add_nothing(rows: [Row], low: Int, high: Int) {
 
 proof fn any_width_will_do(matrix: Matrix, width: Int) {
   require width >= 0, matrix.fits_in(width)
-  require matrix.rows.map(row => row.standing is :kept) == matrix.useful_rows()
+  require matrix.rows.map(row => row.standing is :kept) == matrix.core_rows()
   claim matrix.used_columns == range_list(0, width).count(c => matrix.is_core_column(c))
 
   prove every r in 0..matrix.rows.size {
