@@ -2,8 +2,8 @@
 part proofs/factoring
 
 import big
+import ./flaws { Flaw }
 import ./primes
-import ./relations { Flaw }
 
 // A siever may leave out the primes up to this.
 const max_unlisted = 1000

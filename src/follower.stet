@@ -4,12 +4,13 @@ import file_details
 import io
 import system { FileTime }
 import ./complaints
+import ./flaws { Flaw }
 import ./links { Links }
 import ./polynomials { Polynomials }
 import ./pool { Counts, FileId, Pool }
+import ./relations
 import ./stop_file
 import ./tail { Tail }
-import ./relations
 
 const max_logged_rejections = 3  // for each file
 
@@ -360,7 +361,7 @@ fn Followed.was_rewritten(self, file: io.File, check: Check) -> Bool {
   }
 }
 
-fn log_rejection(name: Str, line_number: Int, flaw: relations.Flaw, count: Int) {
+fn log_rejection(name: Str, line_number: Int, flaw: Flaw, count: Int) {
   if count <= max_logged_rejections {
     Log.line("enough: {name}, line {line_number}: {flaw.message}")
   } else if count == max_logged_rejections + 1 {

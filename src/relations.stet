@@ -3,6 +3,7 @@ part sieve_lines, proofs/relations, proofs/sieve_lines
 
 import big
 import ./factoring { is_factoring, is_in_order, is_true_list }
+import ./flaws { Flaw }
 import ./ideals { Ideal }
 import ./polynomials { Polynomials, evaluate, value_at }
 import ./primes
@@ -13,18 +14,6 @@ pub const max_line_bytes = 4096
 
 // Minus one counts as a prime, since a square has to be positive.
 pub const sign = -1
-
-pub table Flaw   | message: LogLine {
-  too_long       | "the line is too long"
-  malformed      | "expected VALUE: PRIME PRIME^POWER ..."
-  not_prime      | "a factor isn't a prime below 2^63"
-  wrong_product  | "the factors don't multiply to the value"
-  not_sieve_line | "expected A,B:PRIME,PRIME...:PRIME,PRIME... with the primes in hexadecimal"
-  bad_pair       | "a and b have to be decimal, coprime and below 2^63 in size, with b positive"
-  zero_value     | "a value of the pair is 0"
-  not_a_divisor  | "a listed prime doesn't divide its side's value"
-  unlisted_prime | "a prime above 1,000 isn't listed"
-}
 
 // Only `read_line` makes one, so every Relation has been verified.
 pub type Relation {
