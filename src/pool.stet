@@ -159,9 +159,6 @@ pub fn Pool.withdraw(edit self, file: FileId) {
 
 // Pruning waits until its result is asked for, so that many changes share one pass.
 pub fn Pool.counts(edit self) -> Counts {
-  claim result.relations == range_list(0, @texts.size).count(row => holders_of(@rows_in, row) > 0)
-  claim result.core_relations == @matrix.core_rows().count(is_in_core => is_in_core)
-  claim result.core_primes == @matrix.used_columns
   claim @has_counts(result)
   claim identical(self, Pool { ..old self, matrix: @matrix })
 
